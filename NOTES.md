@@ -1,0 +1,26 @@
+# Notes
+
+## Open questions about the spec
+- **What is a fan's duty before the first tick?** Only sensor files may be read, so the package
+  can't look. Each fan has an `initial_duty`, which is 100 unless the caller gives another. The
+  first tick steps from it, and a first tick that fails restores it.
+- **Should one broken duty file hold back the other fans?** The spec says all or nothing, so it
+  does, even when another fan should go to full speed. No fan changes until the file is mended, and
+  each report says so. Leaving fans at full speed would be safer for the hardware, but is a partial
+  tick.
+- **What if a restore fails too?** The spec doesn't say. The other fans are still restored, and the
+  report names each fan that wasn't. If such a file may hold either of two duties, the higher counts
+  as its previous duty, and the next one is within a step of both. If they're more than two steps
+  apart, which takes a jump to full speed, the fan steps down from 100.
+- **What do the files hold, and when is a reading stale?** The spec doesn't say. A sensor file has
+  degrees Celsius, a duty file has a whole percentage, and a reading's age is that of its file.
+
+## Rules that must always hold
+1. A fan that watches a stale or unreadable sensor goes to full speed at once.
+2. Otherwise a fan moves toward what its curve gives for the hottest sensor that it watches, and
+   never by more than its step in one tick.
+3. No fan is ever set below its floor or above 100.
+4. A tick changes all the fans or none. If a write fails, the fans already written get their
+   previous duties back, and one that can't is named in the report.
+5. Only sensor files are read, and only duty files are written.
+6. The report tells the truth about what was read, what was written and what went wrong.
