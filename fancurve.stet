@@ -5,8 +5,13 @@ pub module
 must not panic
 
 import ./curves
+import ./layouts
 
 pub type Celsius = curves.Celsius
 pub type Duty = curves.Duty
 pub type Curve = curves.Curve
 pub type CurveError = curves.CurveError
+pub type Step = layouts.Step
+pub type Sensor = layouts.Sensor
+pub type Fan = layouts.Fan
+pub type LayoutError = layouts.LayoutError

@@ -1,0 +1,89 @@
+// Says which files in a tree are sensors, which are fans, and how each fan is driven.
+import ./curves { Curve, Duty, full_speed }
+
+// The most that a duty may change in one tick.
+pub type Step = Int where 1 <= it <= 100
+
+// A file is named by its path below the tree's root, as in "rack1/inlet".
+pub data Sensor {
+  file: Text,
+  max_age: Duration,  // The reading is stale once the file is older than this.
+}
+
+pub data Fan {
+  file: Text,
+  watches: List<Text>,  // the files of its sensors
+  curve: Curve,
+  floor: Duty,
+  step: Step,
+  // The duty before the first tick. It has to be given, since duty files are never read.
+  initial_duty: Duty = full_speed,
+}
+
+// Sensors and fans that are known to fit together.
+pub type Layout { pub readonly sensors: List<Sensor>, pub readonly fans: List<Fan> }
+  claim every i, fan in @fans {
+    every j in 0..i { @fans[j].file != fan.file }
+  }
+  claim every fan in @fans { not is_sensor(@sensors, fan.file) }
+  claim every fan in @fans { fan.watches.size > 0 and fan.floor <= fan.initial_duty }
+
+// Each case holds the file of the sensor or the fan that's at fault.
+pub type LayoutError =
+  | bad_path(Text)
+  | listed_twice(Text)
+  | no_max_age(Text)
+  | watches_nothing(Text)
+  | unknown_sensor(Text)
+  | starts_below_floor(Text)
+
+pub LayoutError is Shown {
+  fn text(self) -> Text {
+    match self {
+      :bad_path(file) => "\"{file}\" isn't a plain path below the root, such as rack1/inlet"
+      :listed_twice(file) => "{file} is listed twice among the sensors and fans"
+      :no_max_age(file) => "the sensor {file} needs a max_age above zero"
+      :watches_nothing(file) => "the fan {file} watches no sensor"
+      :unknown_sensor(file) => "a fan watches {file}, which isn't one of the sensors"
+      :starts_below_floor(file) => "the fan {file} has an initial_duty below its floor"
+    }
+  }
+}
+
+pub fn Layout.new(sensors: [Sensor], fans: [Fan]) -> Layout fails LayoutError {
+  claim if succeeds {
+    identical(result.sensors, sensors) and identical(result.fans, fans)
+  }
+
+  for at, sensor in sensors {
+    if not is_plain_path(sensor.file) { fail :bad_path(sensor.file) }
+    if is_sensor(sensors[..at], sensor.file) { fail :listed_twice(sensor.file) }
+    if sensor.max_age <= 0s { fail :no_max_age(sensor.file) }
+  }
+
+  for at, fan in fans {
+    if not is_plain_path(fan.file) { fail :bad_path(fan.file) }
+    if is_sensor(sensors, fan.file) or fans[..at].any(other => other.file == fan.file) {
+      fail :listed_twice(fan.file)
+    }
+
+    if fan.watches.is_empty() { fail :watches_nothing(fan.file) }
+    for file in fan.watches {
+      if not is_sensor(sensors, file) { fail :unknown_sensor(file) }
+    }
+
+    if fan.initial_duty < fan.floor { fail :starts_below_floor(fan.file) }
+  }
+
+  Layout { sensors: copy sensors, fans: copy fans }
+}
+
+pub fn is_sensor(sensors: [Sensor], file: Str) -> Bool {
+  sensors.any(sensor => sensor.file == file)
+}
+
+// Files are told apart by their paths, so each may have only one spelling. Otherwise a fan at
+// "./inlet" could overwrite the sensor at "inlet".
+fn is_plain_path(path: Str) -> Bool {
+  not path.has(0) and path.split('/').all(name => name != "" and name != "." and name != "..")
+}
