@@ -1,7 +1,9 @@
 // Curves, which map a temperature to a fan's duty.
 
-// Degrees Celsius, to a thousandth. Nothing is colder than absolute zero.
-pub type Celsius = Decimal(3) where it >= -273.15
+pub type Degrees = Decimal(3)
+
+// Nothing is colder than absolute zero.
+pub type Celsius = Degrees where it >= -273.15
 
 // A percentage of a fan's full speed.
 pub type Duty = Int where 0 <= it <= 100

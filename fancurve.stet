@@ -6,6 +6,9 @@ must not panic
 
 import ./curves
 import ./layouts
+import ./sensors
+
+pub type Degrees = curves.Degrees
 
 pub type Celsius = curves.Celsius
 pub type Duty = curves.Duty
@@ -15,3 +18,4 @@ pub type Step = layouts.Step
 pub type Sensor = layouts.Sensor
 pub type Fan = layouts.Fan
 pub type LayoutError = layouts.LayoutError
+pub type Reading = sensors.Reading

@@ -1,0 +1,75 @@
+import system { FakeDisk }
+import ./samples { sensor }
+
+with Fs, Disk = FakeDisk.new()
+
+fn read_file(file: Str) -> Reading {
+  with Sensors = (SensorFiles {}) { read_one(grants.fake_folder().readable, sensor(file)) }
+}
+
+test parse_temperature {
+  "41"                   => 41
+  "41.5\n"               => 41.5
+  " +41.125\r\n"         => 41.125
+  "41.300000000000004\n" => 41.3
+  "-12.5"                => -12.5
+  "-273.15"              => -273.15
+  "-273.16"              => none
+  ""                     => none
+  "41,5"                 => none
+  "41.5 C"               => none
+  "41\n95\n"             => none
+  "nan"                  => none
+  "inf"                  => none
+  "1e300"                => none
+}
+
+test "any temperature that's printed reads back the same" (thousandths: u32) {
+  temperature = Celsius.units(Int(thousandths) - 273_150)
+  expect parse_temperature("{temperature}\n") == temperature
+}
+
+test "a reading is fresh up to its max_age, in the past or the future" {
+  sample = Sample { contents: copy "40".bytes, modified: Moment.from_seconds(1000) }
+  expect judge(sample, 10s, sample.modified + each(-10s, 0s, 10s)) == :fresh(40)
+
+  age = each(-24h, -10s - 1us, 10s + 1us, 24h)
+  expect judge(sample, 10s, sample.modified + age) == :stale(40, age)
+}
+
+test "a file that isn't written again goes stale" {
+  Fs.write_file("cpu", "41.5\n")
+  expect read_file("cpu") == :fresh(41.5)
+  _ = tasks.sleep(11s)
+  expect read_file("cpu") is :stale(41.5, _)
+  Fs.write_file("cpu", "41.5\n")
+  expect read_file("cpu") == :fresh(41.5)
+}
+
+test "a file that can't be used says why" {
+  Fs.write_file("rack/garbled", [0xff, 0])
+  Fs.write_file("huge", "4".repeat(4097))
+  Fs.write_file("locked", "40")
+  Fs.denied.push("locked")
+  expect read_file("rack/garbled") == :garbled
+  expect read_file("huge") == :unreadable(:too_large)
+  expect read_file("locked") == :unreadable(:denied)
+  expect read_file("rack") == :unreadable(:is_folder)
+  expect read_file("absent") == :unreadable(:missing)
+}
+
+type OneHangs {}
+
+OneHangs is Sensors {
+  fn read(self, _root: grants.Readable, file: Str) -> Sensors.read {
+    if file == "hung" and tasks.sleep(1h) is not :woke { return :canceled }
+    :ok(Sample { contents: copy "40".bytes, modified: Clock.now() })
+  }
+}
+
+test "a read that hangs is given up, and the others still happen" with Sensors = OneHangs {} {
+  started = Clock.now()
+  readings = read_all(grants.fake_folder().readable, [sensor("hung"), sensor("cpu")])
+  expect readings["hung"] == :unreadable(:busy) and readings["cpu"] == :fresh(40)
+  expect Clock.now() - started < 11s
+}
