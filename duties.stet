@@ -1,0 +1,31 @@
+// Writes duty files.
+import grants
+import system { FsError }
+import ./curves { Duty }
+import ./file_kinds { why_not_regular }
+
+// After `refused` the file is as it was. After `unconfirmed` it has the old duty or the new one.
+pub port Duties {
+  write(root: grants.Writable, file: Str, duty: Duty) writes root, keeps within forever
+    -> done | refused(FsError) | unconfirmed(FsError)
+}
+
+pub data DutyFiles {}
+
+pub DutyFiles is Duties {
+  fn write(self, root: grants.Writable, file: Str, duty: Duty) -> Duties.write {
+    // A missing file isn't created, or a mistyped name would seem to work and drive no fan.
+    found = root.readable.stat(file) catch e { return :refused(e.reason) }
+    before = found else return :refused(:missing)
+    if why_not_regular(before.kind) is some(reason) { return :refused(reason) }
+
+    root.save(file, "{duty}\n") catch e {
+      // A save can fail after it has replaced the file, and one that timed out may still do so.
+      if e.reason is :busy | :canceled { return :unconfirmed(e.reason) }
+      after = root.readable.stat(file) catch _ { return :unconfirmed(e.reason) }
+      return if after == before { :refused(e.reason) } else { :unconfirmed(e.reason) }
+    }
+
+    :done
+  }
+}
