@@ -1,21 +1,54 @@
 // Reads the temperature files in a sensor tree, and writes its fans' duty files.
+//
+//     var controller = Controller(grants.writable("./tree"), sensors, fans)
+//     report = controller.tick()
 
 pub module
 
 must not panic
 
+import grants
 import ./curves
-import ./layouts
-import ./sensors
+import ./duties { Duties, DutyFiles }
+import ./layouts { Layout }
+import ./plans { Level }
+import ./reports
+import ./sensors { SensorFiles, Sensors }
+import ./ticks { levels_fit, run_tick }
 
-pub type Degrees = curves.Degrees
-
-pub type Celsius = curves.Celsius
-pub type Duty = curves.Duty
-pub type Curve = curves.Curve
-pub type CurveError = curves.CurveError
-pub type Step = layouts.Step
 pub type Sensor = layouts.Sensor
 pub type Fan = layouts.Fan
+pub type Step = layouts.Step
 pub type LayoutError = layouts.LayoutError
+
+pub type Curve = curves.Curve
+pub type CurveError = curves.CurveError
+pub type Celsius = curves.Celsius
+pub type Degrees = curves.Degrees
+pub type Duty = curves.Duty
+
+pub type Report = reports.Report
+pub type FanReport = reports.FanReport
+pub type Outcome = reports.Outcome
+pub type Problem = reports.Problem
 pub type Reading = sensors.Reading
+
+// Duty files are never read, so `levels` remembers what each fan's file holds.
+pub unique type Controller { root: grants.Writable, layout: Layout, levels: List<Level> }
+  claim levels_fit(@layout.fans, @levels)
+
+// Checks that the sensors and fans fit together. It doesn't touch any file.
+pub fn Controller.new(take root: grants.Writable, sensors: [Sensor], fans: [Fan]) -> Controller
+    fails LayoutError {
+  layout = Layout(sensors, fans)
+  levels = layout.fans.map(fan => Level.exactly(fan.initial_duty))
+  Controller { root, layout, levels }
+}
+
+// Reads every sensor, and moves every fan toward its target. It never fails, so that a control loop
+// keeps going. Whatever went wrong is in the report.
+pub fn Controller.tick(edit self) -> Report uses Clock, files, tasks {
+  with Sensors = (SensorFiles {}), Duties = (DutyFiles {}) {
+    run_tick(@root, @layout, edit @levels)
+  }
+}

@@ -9,6 +9,10 @@ pub data Level { low: Duty, high: Duty } where low <= high
 
 pub fn Level.exactly(duty: Duty) -> Level { Level { low: duty, high: duty } }
 
+pub fn Level.known(self) -> Duty? {
+  if @low == @high { @low } else { none }
+}
+
 // `duty` is what to write in this tick, on the way to `target`.
 pub data Plan { target: Duty, duty: Duty }
 

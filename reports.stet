@@ -1,5 +1,22 @@
 // What a tick tells its caller.
 import system { FsError }
+import ./curves { Duty }
+import ./sensors { Reading }
+
+pub data Report {
+  outcome: Outcome,
+  readings: Map<Text, Reading>,  // by file, in the order that the sensors were listed
+  fans: List<FanReport>,         // in the order that they were listed
+  problems: List<Problem>,       // empty if all is well
+}
+
+pub data FanReport {
+  file: Text,
+  target: Duty,
+  // What its file is left with, which after a rollback is the previous duty. It's none if a failed
+  // write has left that in doubt.
+  written: Duty?,
+}
 
 pub type Outcome =
   | applied         // Every fan has its new duty.
@@ -7,13 +24,32 @@ pub type Outcome =
   | partly_applied  // A write failed, and so did restoring each fan that's named `not_restored`.
 
 // Each case begins with the file that it's about.
-pub type Problem = write_failed(Text, FsError) | not_restored(Text, FsError)
+pub type Problem =
+  | stale(Text, Duration)
+  | garbled(Text)
+  | unreadable(Text, FsError)
+  | write_failed(Text, FsError)
+  | not_restored(Text, FsError)
 
 pub Problem is Shown {
   fn text(self) -> Text {
     match self {
+      :stale(file, age) if age < 0s => "the sensor {file} is dated {-age} in the future"
+      :stale(file, age) => "the sensor {file} was last written {age} ago"
+      :garbled(file) => "the sensor {file} doesn't hold a temperature"
+      :unreadable(file, reason) => "the sensor {file} can't be read: {reason}"
       :write_failed(file, reason) => "the fan {file} can't be written: {reason}"
       :not_restored(file, reason) => "the fan {file} may not be at its previous duty: {reason}"
     }
   }
+}
+
+// Returns a problem for each reading that isn't fresh.
+pub fn sensor_problems(readings: Map<Text, Reading>) -> List<Problem> {
+  readings.filter_map((file, reading) => match reading {
+    :fresh(_) => none
+    :stale(_, age) => Problem.stale(file, age)
+    :garbled => Problem.garbled(file)
+    :unreadable(reason) => Problem.unreadable(file, reason)
+  })
 }

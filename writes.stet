@@ -15,6 +15,11 @@ pub data Settled { outcome: Outcome, levels: List<Level>, problems: List<Problem
 unique type Pending { levels: List<Level>, touched: Size } must finish
 
 pub fn apply(root: grants.Writable, changes: [Change]) -> Settled {
+  claim result.levels.size == changes.size
+
+  // No file is left lower than both the duty that it had and the one that it was given.
+  claim every at, change in changes { result.levels[at].low >= min(change.before.low, change.duty) }
+
   var pending = Pending { levels: changes.map(change => change.before), touched: 0 }
   for at, change in changes {
     answer = Duties.write(root, change.file, change.duty)
@@ -40,6 +45,8 @@ fn roll_back(
   changes: [Change],
   cause: Problem,
 ) -> Settled {
+  proved require pending.touched <= changes.size, pending.levels.size == changes.size
+
   Pending { levels, touched } = take pending
   var settled = Settled { outcome: :rolled_back, levels, problems: [cause] }
   for at, change in changes[..touched] {

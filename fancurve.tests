@@ -1,0 +1,83 @@
+import system { FakeDisk }
+import tasks
+import ./samples { fan, sensor }
+
+with Fs, Disk = FakeDisk.new()
+
+// Both fans start at 50, with a floor of 20, a step of 10, and one percent for each degree.
+fn start() -> Controller {
+  for file in ["cpu", "gpu", "room"] { Fs.write_file(file, "50\n") }
+  for file in ["front", "rear"] { Fs.write_file(file, "50\n") }
+  sensors = [sensor("cpu"), sensor("gpu"), sensor("room")]
+  Controller(grants.fake_folder(), sensors, [fan("front", ["cpu"]), fan("rear", ["cpu", "gpu"])])
+}
+
+fn duties() -> List<Text> {
+  ["front", "rear"].map(file => Fs.files[file].trim().utf8_lossy())
+}
+
+test "a tick reports its readings, targets and written duties" {
+  var controller = start()
+  Fs.write_file("cpu", "44.5\n")
+  Fs.write_file("gpu", "83\n")
+  expect controller.tick() == Report {
+    outcome: :applied,
+    readings: Map.of_pairs([("cpu", :fresh(44.5)), ("gpu", :fresh(83)), ("room", :fresh(50))]),
+    fans: [
+      FanReport { file: "front", target: 45, written: 45 },
+      FanReport { file: "rear", target: 83, written: 60 },
+    ],
+    problems: [],
+  }
+
+  expect duties() == ["45", "60"]
+}
+
+test "a fan goes to full speed when its sensor goes stale, and steps down when it's back" {
+  var controller = start()
+  _ = tasks.sleep(11s)
+  for file in ["cpu", "room"] { Fs.write_file(file, "50\n") }
+  expect controller.tick().problems is [:stale("gpu", _)]
+  expect duties() == ["50", "100"]
+
+  Fs.write_file("gpu", "50\n")
+  for rear in ["90", "80", "70", "60", "50", "50"] {
+    expect controller.tick().problems.is_empty()
+    expect duties() == ["50", rear]
+  }
+}
+
+test "a bad sensor that no fan watches is only reported" {
+  var controller = start()
+  Fs.write_file("room", "warm\n")
+  expect controller.tick().problems == [:garbled("room")]
+  expect duties() == ["50", "50"]
+}
+
+test "a tick that's rolled back doesn't count as a step" {
+  var controller = start()
+  Fs.write_file("cpu", "90\n")
+  Fs.denied.push("rear")
+  for _ in 0..3 {
+    report = controller.tick()
+    expect report.outcome == :rolled_back and report.problems == [:write_failed("rear", :denied)]
+    expect report.fans.all(each => each.target == 90 and each.written == 50)
+    expect duties() == ["50", "50"]
+  }
+
+  Fs.denied.clear()
+  expect controller.tick().outcome == :applied
+  expect duties() == ["60", "60"]
+}
+
+test "a fan is taken to start at full speed, unless it's told otherwise" {
+  _ = start()
+  front = Fan { file: "front", watches: ["cpu"], curve: fan("", []).curve, floor: 20, step: 10 }
+  var controller = Controller(grants.fake_folder(), [sensor("cpu")], [front])
+  expect controller.tick().fans[0].written == 90
+}
+
+test "a tick with no sensors or fans does nothing" {
+  var controller = Controller(grants.fake_folder(), [], [])
+  expect controller.tick() == Report { outcome: :applied, readings: Map(), fans: [], problems: [] }
+}
