@@ -81,3 +81,15 @@ test "a tick with no sensors or fans does nothing" {
   var controller = Controller(grants.fake_folder(), [], [])
   expect controller.tick() == Report { outcome: :applied, readings: Map(), fans: [], problems: [] }
 }
+
+test "a tick reads the sensor files alone, and changes nothing but the duty files" {
+  var controller = start()
+  Fs.write_file("cpu", "90\n")
+  Fs.write_file("notes", "not the controller's\n")
+  var expected = copy Fs.files
+  for file in ["front", "rear"] { expected[file] = copy "60\n".bytes }
+
+  _ = controller.tick()
+  expect Fs.files == expected
+  expect Fs.read.calls.size == 3 and Disk.read_at.calls.is_empty()
+}
