@@ -1,0 +1,19 @@
+import system { FakeEnv, FakeLog, FakeStdout }
+
+test "the demo steps its fans down from full speed" with fancurve {
+  fancurve.set_temperature("tree/sensors/cpu", 60)
+  fancurve.set_temperature("tree/sensors/inlet", 22.5)
+  fancurve.set_duty("tree/fans/front", 100)
+  fancurve.set_duty("tree/fans/rear", 100)
+
+  var env = FakeEnv.new(), stdout = FakeStdout.new()
+  env.arguments = ["tree", "2"]
+  code = with Env = env, Console = edit stdout, Log = FakeLog.new() { main() }
+  expect code == 0
+  expect stdout.out.utf8_lossy().lines() == [
+    "applied: fans/front 90 (target 25), fans/rear 80 (target 70)",
+    "applied: fans/front 80 (target 25), fans/rear 70 (target 70)",
+  ]
+
+  expect fancurve.duty_of("tree/fans/rear") == 70
+}

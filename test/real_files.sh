@@ -1,0 +1,54 @@
+#!/bin/sh
+# Runs the demo on a real folder, for what a fake disk can't show: dates, links, pipes and modes.
+set -e
+
+work=$(mktemp -d)
+trap 'rm -rf "$work"' EXIT
+stet build demo/main.stet -o "$work/demo" >/dev/null
+cd "$work"
+
+new_tree() {
+  rm -rf tree
+  mkdir -p tree/sensors tree/fans
+  echo 60 >tree/sensors/cpu
+  echo 22.5 >tree/sensors/inlet
+  echo 100 >tree/fans/front
+  echo 100 >tree/fans/rear
+}
+
+same() {
+  [ "$1" = "$2" ] || { printf 'expected: %s\n     got: %s\n' "$2" "$1" >&2; exit 1; }
+}
+
+# Runs one tick, and checks the line that it starts with and the duties that it leaves.
+tick() {
+  ./demo tree 1 >printed
+  same "$(head -n 1 printed | cut -c "1-${#1}")" "$1"
+  same "$(cat tree/fans/front) $(cat tree/fans/rear)" "$2"
+}
+
+new_tree
+chmod 664 tree/fans/front
+tick "applied: fans/front 90 (target 25), fans/rear 80 (target 70)" "90 80"
+same "$(ls -l tree/fans/front | cut -c 1-10)" "-rw-rw-r--"
+same "$(ls -A tree/fans | tr '\n' ' ')" "front rear "
+
+new_tree
+touch -t 200001010000 tree/sensors/cpu
+tick "problem: the sensor sensors/cpu was last written" "90 100"
+
+new_tree
+rm tree/sensors/cpu
+mkfifo tree/sensors/cpu
+tick "problem: the sensor sensors/cpu can't be read" "90 100"
+
+# A link doesn't get a duty written into a sensor, and the fan before it is restored.
+new_tree
+ln -sf ../sensors/cpu tree/fans/rear
+tick "problem: the fan fans/rear can't be written" "100 60"
+
+# Nor does a linked folder lead out of the tree.
+new_tree
+mv tree/fans outside
+ln -s ../outside tree/fans
+tick "problem: the fan fans/front can't be written" "100 100"
