@@ -15,13 +15,47 @@ pub data Settled { outcome: Outcome, levels: List<Level>, problems: List<Problem
 unique type Pending { levels: List<Level>, touched: Size } must finish
 
 pub fn apply(root: grants.Writable, changes: [Change]) -> Settled {
+  proved require has_distinct_files(changes)
+
+  claim before Duties.write(_, file, duty) {
+    any change in changes {
+      change.file == file and (duty == change.duty or duty == change.before.high)
+    }
+  }
+
+  claim (result.outcome is :applied) == all_writes_worked()
   claim result.levels.size == changes.size
+
+  // All or nothing.
+  claim if result.outcome is :applied {
+    every at, change in changes {
+      was_left_at(change.file, change.duty) and result.levels[at] == Level.exactly(change.duty)
+    }
+  }
+
+  claim if result.outcome is :rolled_back {
+    every at, change in changes {
+      has_previous_duty(change.file, change.before.high)
+        and result.levels[at].high == change.before.high
+    }
+  }
 
   // No file is left lower than both the duty that it had and the one that it was given.
   claim every at, change in changes { result.levels[at].low >= min(change.before.low, change.duty) }
 
   var pending = Pending { levels: changes.map(change => change.before), touched: 0 }
   for at, change in changes {
+    invariant pending.touched == at and pending.levels.size == changes.size and all_writes_worked()
+    invariant every i in 0..at {
+      was_left_at(changes[i].file, changes[i].duty)
+        and pending.levels[i] == Level.exactly(changes[i].duty)
+    }
+
+    invariant every i in at..changes.size { pending.levels[i] == changes[i].before }
+    invariant every Duties.write(_, file, duty) returned _ {
+      any i in 0..at { changes[i].file == file and changes[i].duty == duty }
+    }
+
     answer = Duties.write(root, change.file, change.duty)
     pending.levels[at] = level_after(change.before, change.duty, answer)
     if answer is not :refused(_) { pending.touched = at + 1 }
@@ -46,6 +80,38 @@ fn roll_back(
   cause: Problem,
 ) -> Settled {
   proved require pending.touched <= changes.size, pending.levels.size == changes.size
+
+  claim before Duties.write(_, file, duty) {
+    any change in changes { change.file == file and duty == change.before.high }
+  }
+
+  claim every Duties.write(_, file, duty) returned _ {
+    any change in changes { change.file == file and duty == change.before.high }
+  }
+
+  claim result.outcome is not :applied and result.levels.size == changes.size
+  claim (result.outcome is :rolled_back) == all_writes_worked()
+  claim if result.outcome is :rolled_back {
+    every at in 0..(old pending).touched {
+      (old pending).levels[at] == Level.exactly(changes[at].before.high)
+        or Duties.write(file: changes[at].file) called
+    }
+  }
+
+  claim if result.outcome is :rolled_back {
+    every at, change in changes {
+      result.levels[at]
+        == if at < (old pending).touched {
+          Level.exactly(change.before.high)
+        } else {
+          (old pending).levels[at]
+        }
+    }
+  }
+
+  claim every at, change in changes {
+    result.levels[at].low >= min((old pending).levels[at].low, change.before.high)
+  }
 
   Pending { levels, touched } = take pending
   var settled = Settled { outcome: :rolled_back, levels, problems: [cause] }
@@ -85,4 +151,27 @@ fn failure_of(answer: Duties.write) -> FsError? {
     :canceled => :canceled
     :malformed => :other
   }
+}
+
+spec fn has_distinct_files(changes: [Change]) -> Bool {
+  every i, change in changes {
+    every j in 0..i { changes[j].file != change.file }
+  }
+}
+
+pub spec fn all_writes_worked() -> Bool {
+  every Duties.write(_, _, _) returned answer { answer is :done }
+}
+
+// The latest write to the file was of this duty, and it worked.
+pub spec fn was_left_at(file: Str, duty: Duty) -> Bool {
+  last Duties.write(file: file, duty: written) returned :done and written == duty
+}
+
+// Either no write can have given the file another duty, or it was put back afterward.
+pub spec fn has_previous_duty(file: Str, previous: Duty) -> Bool {
+  was_left_at(file, previous)
+    or every Duties.write(_, written_file, duty) returned answer {
+      written_file != file or duty == previous or answer is :refused(_)
+    }
 }
