@@ -23,6 +23,16 @@ pub port Sensors {
 pub fn read_all(root: grants.Readable, sensors: [Sensor]) -> Map<Text, Reading> {
   claim before Sensors.read(_, file) { is_sensor(sensors, file) }
   claim every sensor in sensors { result.has(sensor.file) }
+  claim Sensors.read.calls.size == sensors.size
+
+  // A reading is only called fresh if its file was read, and held that temperature.
+  claim every file, reading in result {
+    if reading is :fresh(temperature) {
+      any Sensors.read(_, read_file) returned :ok(sample) {
+        read_file == file and parse_temperature(sample.contents) == temperature
+      }
+    }
+  }
 
   var readings = Map<Text, Reading>()
   for sensor in sensors { readings[sensor.file] = read_one(root, sensor) }

@@ -1,10 +1,11 @@
 // Runs a tick: reads the sensors, plans each fan's duty, and writes the duties.
 import grants
-import ./layouts { Fan, Layout }
-import ./plans { Level, plan }
+import ./duties { Duties }
+import ./layouts { Fan, Layout, is_sensor }
+import ./plans { Level, is_blind, plan }
 import ./reports { FanReport, Report, sensor_problems }
-import ./sensors { read_all }
-import ./writes { Change, apply }
+import ./sensors { Sensors, read_all }
+import ./writes { Change, all_writes_worked, apply, has_previous_duty, was_left_at }
 
 // There's a level for each fan, and none of them is below its fan's floor.
 pub spec fn levels_fit(fans: [Fan], levels: [Level]) -> Bool {
@@ -15,6 +16,48 @@ pub fn run_tick(root: grants.Writable, layout: Layout, edit levels: List<Level>)
   proved require levels_fit(layout.fans, levels)
 
   claim levels_fit(layout.fans, levels)
+
+  // Only sensor files are read, and only duty files are written.
+  claim never uses files except [Sensors.read, Duties.write]
+  claim before Sensors.read(_, file) { is_sensor(layout.sensors, file) }
+  claim before Duties.write(_, file, _) { not is_sensor(layout.sensors, file) }
+
+  // Not even a tick that fails takes a fan below its floor, or slows it by more than its step.
+  claim before Duties.write(_, file, duty) {
+    any at, fan in layout.fans {
+      fan.file == file and duty >= fan.floor and duty >= (old levels)[at].high - fan.step
+    }
+  }
+
+  // A tick applies if it can, and then each fan has the duty that was planned and reported.
+  claim (result.outcome is :applied) == all_writes_worked()
+  claim result.fans.size == layout.fans.size
+  claim every at, fan in layout.fans {
+    planned = plan(fan, (old levels)[at], result.readings)
+    result.fans[at].file == fan.file
+      and result.fans[at].target == planned.target
+      and if result.outcome is :applied {
+        was_left_at(fan.file, planned.duty)
+          and result.fans[at].written == planned.duty
+          and levels[at] == Level.exactly(planned.duty)
+      }
+  }
+
+  // A fan with a stale or unreadable sensor is left at full speed.
+  claim if result.outcome is :applied {
+    every fan in layout.fans {
+      if is_blind(fan, result.readings) { was_left_at(fan.file, 100) }
+    }
+  }
+
+  // After a rollback each fan has its previous duty, and the next tick steps from there.
+  claim if result.outcome is :rolled_back {
+    every at, fan in layout.fans {
+      previous = (old levels)[at]
+      has_previous_duty(fan.file, previous.high)
+        and (levels[at] == previous or levels[at] == Level.exactly(previous.high))
+    }
+  }
 
   fans = layout.fans
   readings = read_all(root.readable, layout.sensors)

@@ -36,7 +36,8 @@ pub fn apply(root: grants.Writable, changes: [Change]) -> Settled {
   claim if result.outcome is :rolled_back {
     every at, change in changes {
       has_previous_duty(change.file, change.before.high)
-        and result.levels[at].high == change.before.high
+        and (result.levels[at] == change.before
+          or result.levels[at] == Level.exactly(change.before.high))
     }
   }
 
