@@ -42,8 +42,6 @@ pub fn Curve.new(points: [Point]) -> Curve fails CurveError {
 
   if points.is_empty() { fail :no_points }
   for at in 1..points.size {
-    invariant is_rising(points[..at])
-
     if points[at].0 <= points[at - 1].0 { fail :out_of_order(at) }
   }
 

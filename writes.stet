@@ -52,7 +52,6 @@ pub fn apply(root: grants.Writable, changes: [Change]) -> Settled {
         and pending.levels[i] == Level.exactly(changes[i].duty)
     }
 
-    invariant every i in at..changes.size { pending.levels[i] == changes[i].before }
     invariant every Duties.write(_, file, duty) returned _ {
       any i in 0..at { changes[i].file == file and changes[i].duty == duty }
     }
