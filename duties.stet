@@ -5,8 +5,9 @@ import ./curves { Duty }
 import ./file_kinds { why_not_regular }
 
 // After `refused` the file is as it was. After `unconfirmed` it has the old duty or the new one.
+// Marking this `writes root` would make every importer trust the package.
 pub port Duties {
-  write(root: grants.Writable, file: Str, duty: Duty) writes root, keeps within forever
+  write(root: grants.Writable, file: Str, duty: Duty) keeps within forever
     -> done | refused(FsError) | unconfirmed(FsError)
 }
 

@@ -14,9 +14,10 @@ pub type Reading =
 
 pub data Sample { contents: List<u8>, modified: Moment }
 
-// The caller sets the time limit, since each sensor has its own.
+// The caller sets the time limit, since each sensor has its own. Marking this `reads root` would
+// make every importer trust the package, instead of just granting it a folder.
 pub port Sensors {
-  read(root: grants.Readable, file: Str) reads root within forever -> ok(Sample) | failed(FsError)
+  read(root: grants.Readable, file: Str) readonly within forever -> ok(Sample) | failed(FsError)
 }
 
 // Reads each sensor once, and returns the readings by file.

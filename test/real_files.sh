@@ -4,8 +4,16 @@ set -e
 
 work=$(mktemp -d)
 trap 'rm -rf "$work"' EXIT
-stet build demo/main.stet -o "$work/demo" >/dev/null
+
+# The demo is built as a program of its own, with only the grants that README.md asks for.
+package=$PWD
 cd "$work"
+cp "$package/package.stet" .
+stet add "$package" lab/fancurve
+echo '  may use files, Clock, tasks' >>package.stet
+mkdir src
+sed 's|^import fancurve|import lab/fancurve|' "$package/demo/main.stet" >src/main.stet
+stet build -o demo
 
 new_tree() {
   rm -rf tree
