@@ -34,3 +34,16 @@ test "a fan may start at its floor, but not below it" {
     "a"
   )
 }
+
+test "a refusal names the file that's at fault" {
+  error: LayoutError = each(
+    :bad_path("rack1/x"),
+    :listed_twice("rack1/x"),
+    :no_max_age("rack1/x"),
+    :watches_nothing("rack1/x"),
+    :unknown_sensor("rack1/x"),
+    :starts_below_floor("rack1/x"),
+  )
+
+  expect "{error}".contains("rack1/x")
+}

@@ -60,3 +60,11 @@ new_tree
 mv tree/fans outside
 ln -s ../outside tree/fans
 tick "problem: the fan fans/front can't be written" "100 100"
+
+# One that stays inside it is followed.
+new_tree
+mv tree/fans tree/real_fans
+mv tree/sensors tree/real_sensors
+ln -s real_fans tree/fans
+ln -s real_sensors tree/sensors
+tick "applied" "90 80"
