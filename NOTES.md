@@ -24,3 +24,23 @@
    previous duties back, and one that can't is named in the report.
 5. Only sensor files are read, and only duty files are written.
 6. The report tells the truth about what was read, what was written and what went wrong.
+
+## Other rules
+- A reading that's exactly `max_age` old is fresh. One that's dated more than `max_age` in the future
+  is stale.
+- A read that's still waiting after the sensor's `max_age` is given up, and counts as unreadable.
+  A file system that blocks the whole thread, as a dead network mount can, still holds up the tick.
+- Temperatures are rounded to a thousandth of a degree. One below absolute zero is garbled, and a
+  sensor file of more than 4,096 bytes is unreadable.
+- A sensor or duty file has to be a regular file, and not a link, a pipe or a device. A link to a
+  folder is followed as long as it stays below the root.
+- Only listed sensors are read. One that no fan watches is still read and reported.
+- Every duty file is written in each tick that applies, even if its duty is the same.
+- A rollback also restores the fan whose write failed, if that write may have taken effect.
+- A canceled tick rolls back. If the process is killed in a tick, each duty file has its old duty or
+  its new one, and nothing restores them.
+- A curve's temperatures have to rise, but its duties needn't. A step is from 1 to 100.
+- `Controller` refuses a path that's listed twice or isn't plain (such as `./a`, `/a` or `a/../b`), a
+  `max_age` that isn't above zero, a fan that watches nothing or an unlisted sensor, and an
+  `initial_duty` below the floor. It compares paths by spelling, so it can't tell that two of them
+  reach one file through a linked folder or on a disk that ignores case.
