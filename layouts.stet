@@ -22,6 +22,7 @@ pub data Fan {
 
 // Sensors and fans that are known to fit together.
 pub type Layout { pub readonly sensors: List<Sensor>, pub readonly fans: List<Fan> }
+  claim has_distinct_sensors(@sensors)
   claim every i, fan in @fans {
     every j in 0..i { @fans[j].file != fan.file }
   }
@@ -78,7 +79,15 @@ pub fn Layout.new(sensors: [Sensor], fans: [Fan]) -> Layout fails LayoutError {
   Layout { sensors: copy sensors, fans: copy fans }
 }
 
+pub spec fn has_distinct_sensors(sensors: [Sensor]) -> Bool {
+  every i, sensor in sensors {
+    every j in 0..i { sensors[j].file != sensor.file }
+  }
+}
+
 pub fn is_sensor(sensors: [Sensor], file: Str) -> Bool {
+  claim result == any sensor in sensors { sensor.file == file }
+
   sensors.any(sensor => sensor.file == file)
 }
 

@@ -4,7 +4,7 @@ import system { FsError }
 import tasks
 import ./curves { Celsius, Degrees }
 import ./file_kinds { why_not_regular }
-import ./layouts { Sensor, is_sensor }
+import ./layouts { Sensor, has_distinct_sensors, is_sensor }
 
 pub type Reading =
   | fresh(Celsius)
@@ -20,10 +20,43 @@ pub port Sensors {
   read(root: grants.Readable, file: Str) readonly within forever -> ok(Sample) | failed(FsError)
 }
 
+// The reading is the right one for this sample at this time.
+spec fn is_reading_of(reading: Reading, sample: Sample, max_age: Duration, now: Moment) -> Bool {
+  parsed = parse_temperature(sample.contents)
+  micros_old = now.micros() - sample.modified.micros()
+  is_recent = -max_age.micros() <= micros_old <= max_age.micros()
+  match reading {
+    :fresh(temperature) => parsed == temperature and is_recent
+    :stale(temperature, age) =>
+      parsed == temperature and not is_recent and age.micros() == micros_old
+    :garbled => parsed is none
+    :unreadable(_) => false
+  }
+}
+
+// The sensor's file was read, and the reading says what came of that. Its age is judged by that
+// sensor's own `max_age`, at a time after the read.
+pub spec fn was_read_as(sensor: Sensor, reading: Reading) -> Bool {
+  Sensors.read(file: sensor.file) returned _
+    and after Sensors.read(_, file) returned answer {
+      file != sensor.file or match answer {
+        :ok(sample) => any Clock.now() returned now {
+          is_reading_of(reading, sample, sensor.max_age, now)
+        }
+        :failed(reason) => reading == :unreadable(reason)
+        else => reading is :unreadable(_)
+      }
+    }
+}
+
 // Reads each sensor once, and returns the readings by file.
 pub fn read_all(root: grants.Readable, sensors: [Sensor]) -> Map<Text, Reading> {
+  proved require has_distinct_sensors(sensors)
+
   claim before Sensors.read(_, file) { is_sensor(sensors, file) }
   claim every sensor in sensors { result.has(sensor.file) }
+  claim every sensor in sensors { was_read_as(sensor, result[sensor.file]) }
+  claim every file, _ in result { is_sensor(sensors, file) }
   claim Sensors.read.calls.size == sensors.size
 
   // A reading is only called fresh if its file was read, and held that temperature.
@@ -36,12 +69,24 @@ pub fn read_all(root: grants.Readable, sensors: [Sensor]) -> Map<Text, Reading> 
   }
 
   var readings = Map<Text, Reading>()
-  for sensor in sensors { readings[sensor.file] = read_one(root, sensor) }
+  for at, sensor in sensors {
+    invariant every i in 0..at {
+      readings.has(sensors[i].file) and was_read_as(sensors[i], readings[sensors[i].file])
+    }
+
+    invariant every Sensors.read(_, file) returned _ {
+      any i in 0..at { sensors[i].file == file }
+    }
+
+    readings[sensor.file] = read_one(root, sensor)
+  }
 
   readings
 }
 
 fn read_one(root: grants.Readable, sensor: Sensor) -> Reading {
+  claim was_read_as(sensor, result)
+
   // An answer that took longer would be stale anyway, and the fans shouldn't wait for it.
   match tasks.limit_waits(sensor.max_age, () => Sensors.read(root, sensor.file)) {
     :ok(sample) => judge(sample, sensor.max_age, Clock.now())
@@ -60,6 +105,7 @@ fn judge(sample: Sample, max_age: Duration, now: Moment) -> Reading {
   claim (result is :fresh(_))
     == (parsed is not none and (now.micros() - sample.modified.micros()).abs() <= max_age.micros())
   claim if result is :fresh(temperature) { parsed == temperature }
+  claim is_reading_of(result, sample, max_age, now)
 
   temperature = parse_temperature(sample.contents) else return :garbled
   age = now - sample.modified

@@ -46,6 +46,16 @@ test "a file that isn't written again goes stale" {
   expect read_file("cpu") == :fresh(41.5)
 }
 
+test "each sensor is judged by its own max_age, in either order" {
+  for file in ["quick", "slow"] { Fs.write_file(file, "40\n") }
+  _ = tasks.sleep(30s)
+  quick = Sensor { file: "quick", max_age: 10s }
+  slow = Sensor { file: "slow", max_age: 1m }
+  sensors: List<Sensor> = each([quick, slow], [slow, quick])
+  readings = with Sensors = (SensorFiles {}) { read_all(grants.fake_folder().readable, sensors) }
+  expect readings["quick"] is :stale(40, _) and readings["slow"] == :fresh(40)
+}
+
 test "a file that can't be used says why" {
   Fs.write_file("rack/garbled", [0xff, 0])
   Fs.write_file("huge", "4".repeat(4097))
@@ -72,4 +82,10 @@ test "a read that hangs is given up, and the others still happen" with Sensors =
   readings = read_all(grants.fake_folder().readable, [sensor("hung"), sensor("cpu")])
   expect readings["hung"] == :unreadable(:busy) and readings["cpu"] == :fresh(40)
   expect Clock.now() - started < 11s
+}
+
+test "a read that hangs is given its own sensor's max_age" with Sensors = OneHangs {} {
+  started = Clock.now()
+  _ = read_all(grants.fake_folder().readable, [sensor("cpu"), Sensor { file: "hung", max_age: 1m }])
+  expect 1m <= Clock.now() - started < 61s
 }

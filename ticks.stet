@@ -4,7 +4,7 @@ import ./duties { Duties }
 import ./layouts { Fan, Layout, is_sensor }
 import ./plans { Level, is_blind, plan }
 import ./reports { FanReport, Report, sensor_problems }
-import ./sensors { Sensors, read_all }
+import ./sensors { Sensors, read_all, was_read_as }
 import ./writes { Change, all_writes_worked, apply, has_previous_duty, was_left_at }
 
 // There's a level for each fan, and none of them is below its fan's floor.
@@ -21,6 +21,13 @@ pub fn run_tick(root: grants.Writable, layout: Layout, edit levels: List<Level>)
   claim never uses files except [Sensors.read, Duties.write]
   claim before Sensors.read(_, file) { is_sensor(layout.sensors, file) }
   claim before Duties.write(_, file, _) { not is_sensor(layout.sensors, file) }
+
+  // The report has each sensor's true reading, and no others.
+  claim every sensor in layout.sensors {
+    result.readings.has(sensor.file) and was_read_as(sensor, result.readings[sensor.file])
+  }
+
+  claim every file, _ in result.readings { is_sensor(layout.sensors, file) }
 
   // Not even a tick that fails takes a fan below its floor, or slows it by more than its step.
   claim before Duties.write(_, file, duty) {

@@ -18,6 +18,9 @@ type Event =
 
 type Events = List<Event> where it.size <= 24
 
+// Each sensor's max_age, in seconds.
+const max_ages: Map<Text, Int> = Map.of_pairs([("cpu", 10), ("gpu", 6), ("inlet", 14)])
+
 // Every fan's curve runs from 10% at 30 degrees to 100% at 70.
 const fans: List<Fan> = [
   fan("front", ["cpu"], floor: 0, step: 1),
@@ -32,7 +35,8 @@ fn fan(file: Str, watches: List<Text>, floor: Duty, step: fancurve.Step) -> Fan 
 fn start() -> Controller {
   for probe in Probe.all { fancurve.set_temperature(probe.name, 45) }
   for each in fans { fancurve.set_duty(each.file, 50) }
-  sensors = Probe.all.map(probe => Sensor { file: probe.name, max_age: 10s })
+  sensors =
+    max_ages.map((file, seconds) => Sensor { file, max_age: Duration.from_seconds(seconds) })
   Controller(fancurve.fake_root(), sensors, fans)
 }
 
@@ -49,7 +53,7 @@ data Model {
 }
 
 fn Model.is_usable(self, sensor: Str) -> Bool {
-  @degrees.has(sensor) and @seconds_old[sensor] <= 10 and not @broken.has(sensor)
+  @degrees.has(sensor) and @seconds_old[sensor] <= max_ages[sensor] and not @broken.has(sensor)
 }
 
 fn Model.target(self, of: Fan) -> Int {
