@@ -7,10 +7,16 @@ import ./reports { FanReport, Report, sensor_problems }
 import ./sensors { Sensors, read_all, was_read_as }
 import ./writes { Change, all_writes_worked, apply, has_previous_duty, was_left_at }
 
-// There's a level for each fan, and none of them is below its fan's floor.
+// There's a level for each fan, and none of them is below its fan's floor. Only a jump to full
+// speed leaves more than a step in doubt.
 pub spec fn levels_fit(fans: [Fan], levels: [Level]) -> Bool {
-  levels.size == fans.size and every at, fan in fans { fan.floor <= levels[at].low }
+  levels.size == fans.size and every at, fan in fans {
+    fan.floor <= levels[at].low and if is_jump_in_doubt(fan, levels[at]) { levels[at].high == 100 }
+  }
 }
+
+// The duties that the fan's file may hold are more than a step apart.
+pub spec fn is_jump_in_doubt(fan: Fan, level: Level) -> Bool { level.high - level.low > fan.step }
 
 pub fn run_tick(root: grants.Writable, layout: Layout, edit levels: List<Level>) -> Report {
   proved require levels_fit(layout.fans, levels)
@@ -33,6 +39,25 @@ pub fn run_tick(root: grants.Writable, layout: Layout, edit levels: List<Level>)
   claim before Duties.write(_, file, duty) {
     any at, fan in layout.fans {
       fan.file == file and duty >= fan.floor and duty >= (old levels)[at].high - fan.step
+    }
+  }
+
+  // Nor does it speed a fan up by more than its step, unless one of the fan's sensors has just
+  // been found bad, or an earlier jump to full speed may still be in its file.
+  claim before Duties.write(_, file, duty) {
+    last read_all returned readings and every at, fan in layout.fans {
+      previous = (old levels)[at]
+      fan.file != file
+        or duty <= previous.low + fan.step
+        or (duty == 100 and is_blind(fan, readings))
+        or (is_jump_in_doubt(fan, previous) and (duty == 100 or duty == 100 - fan.step))
+    }
+  }
+
+  // That second exception only ever comes from the first, in a tick that couldn't be undone.
+  claim every at, fan in layout.fans {
+    if is_jump_in_doubt(fan, levels[at]) and not is_jump_in_doubt(fan, (old levels)[at]) {
+      result.outcome is :partly_applied and is_blind(fan, result.readings)
     }
   }
 

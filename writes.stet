@@ -44,6 +44,13 @@ pub fn apply(root: grants.Writable, changes: [Change]) -> Settled {
   // No file is left lower than both the duty that it had and the one that it was given.
   claim every at, change in changes { result.levels[at].low >= min(change.before.low, change.duty) }
 
+  // The most that it may hold is one of those two, and a doubt never leaves out the one it had.
+  claim every at, change in changes {
+    level = result.levels[at]
+    (level.high == change.before.high or level.high == change.duty)
+      and if level.low != level.high { level.high >= change.before.high }
+  }
+
   var pending = Pending { levels: changes.map(change => change.before), touched: 0 }
   for at, change in changes {
     invariant pending.touched == at and pending.levels.size == changes.size and all_writes_worked()
@@ -111,6 +118,14 @@ fn roll_back(
 
   claim every at, change in changes {
     result.levels[at].low >= min((old pending).levels[at].low, change.before.high)
+  }
+
+  claim every at, change in changes {
+    had = (old pending).levels[at]
+    previous = change.before.high
+    result.levels[at] == had
+      or result.levels[at] == Level.exactly(previous)
+      or result.levels[at] == Level { low: min(had.low, previous), high: max(had.high, previous) }
   }
 
   Pending { levels, touched } = take pending
