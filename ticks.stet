@@ -5,7 +5,10 @@ import ./layouts { Fan, Layout, is_sensor }
 import ./plans { Level, is_blind, plan }
 import ./reports { FanReport, Report, sensor_problems }
 import ./sensors { Sensors, read_all, was_read_as }
-import ./writes { Change, all_writes_worked, apply, has_previous_duty, was_left_at }
+import ./writes {
+  Change, all_writes_worked, apply, covers_file, has_previous_duty, has_unconfirmed_write,
+  is_named_not_restored, was_left_at,
+}
 
 // There's a level for each fan, and none of them is below its fan's floor. Only a jump to full
 // speed leaves more than a step in doubt.
@@ -88,6 +91,30 @@ pub fn run_tick(root: grants.Writable, layout: Layout, edit levels: List<Level>)
       previous = (old levels)[at]
       has_previous_duty(fan.file, previous.high)
         and (levels[at] == previous or levels[at] == Level.exactly(previous.high))
+    }
+  }
+
+  // Whatever fails, the levels stay true of the files, so the next tick steps from the right
+  // duties. Only a write that went unconfirmed adds a doubt.
+  claim every at, fan in layout.fans { covers_file(levels[at], fan.file, (old levels)[at]) }
+  claim every at, fan in layout.fans {
+    levels[at].low == levels[at].high
+      or levels[at] == (old levels)[at]
+      or has_unconfirmed_write(fan.file)
+  }
+
+  // The report gives each duty that isn't in doubt, and names each fan that wasn't restored.
+  claim every at, _ in layout.fans {
+    match result.fans[at].written {
+      some(duty) => levels[at].low == duty and levels[at].high == duty
+      none => levels[at].low < levels[at].high
+    }
+  }
+
+  claim if result.outcome is not :applied {
+    every at, fan in layout.fans {
+      has_previous_duty(fan.file, (old levels)[at].high)
+        or is_named_not_restored(result.problems, fan.file)
     }
   }
 

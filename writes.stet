@@ -51,6 +51,21 @@ pub fn apply(root: grants.Writable, changes: [Change]) -> Settled {
       and if level.low != level.high { level.high >= change.before.high }
   }
 
+  // Whatever fails, the levels are true of the files, and only an unconfirmed write adds a doubt.
+  claim every at, change in changes { covers_file(result.levels[at], change.file, change.before) }
+  claim every at, change in changes {
+    level = result.levels[at]
+    level.low == level.high or level == change.before or has_unconfirmed_write(change.file)
+  }
+
+  // A tick that fails names each fan that it may have left at another duty.
+  claim if result.outcome is not :applied {
+    every change in changes {
+      has_previous_duty(change.file, change.before.high)
+        or is_named_not_restored(result.problems, change.file)
+    }
+  }
+
   var pending = Pending { levels: changes.map(change => change.before), touched: 0 }
   for at, change in changes {
     invariant pending.touched == at and pending.levels.size == changes.size and all_writes_worked()
@@ -87,6 +102,7 @@ fn roll_back(
   cause: Problem,
 ) -> Settled {
   proved require pending.touched <= changes.size, pending.levels.size == changes.size
+  proved require has_distinct_files(changes)
 
   claim before Duties.write(_, file, duty) {
     any change in changes { change.file == file and duty == change.before.high }
@@ -126,6 +142,20 @@ fn roll_back(
     result.levels[at] == had
       or result.levels[at] == Level.exactly(previous)
       or result.levels[at] == Level { low: min(had.low, previous), high: max(had.high, previous) }
+  }
+
+  claim every at, change in changes {
+    had = (old pending).levels[at]
+    previous = change.before.high
+    if at >= (old pending).touched or had == Level.exactly(previous) {
+      Duties.write(file: change.file) never called and result.levels[at] == had
+    } else {
+      last Duties.write(file: change.file, duty: duty) returned answer
+        and duty == previous
+        and result.levels[at] == level_after(had, previous, answer)
+        and (answer is :done or is_named_not_restored(result.problems, change.file))
+        and every Duties.write(_, file, _) returned other { file != change.file or other == answer }
+    }
   }
 
   Pending { levels, touched } = take pending
@@ -189,4 +219,28 @@ pub spec fn has_previous_duty(file: Str, previous: Duty) -> Bool {
     or every Duties.write(_, written_file, duty) returned answer {
       written_file != file or duty == previous or answer is :refused(_)
     }
+}
+
+// The level covers every duty that the writes so far may have left in the file, given that `before`
+// covered what it held at first. A write that's refused changes nothing, one that's done replaces
+// the duty, and any other may or may not have.
+pub spec fn covers_file(level: Level, file: Str, before: Level) -> Bool {
+  covers_writes = every Duties.write(_, written_file, duty) returned answer {
+    written_file != file or answer is :refused(_) or level.low <= duty <= level.high
+  }
+
+  covers_before = level.low <= before.low and before.high <= level.high
+  (was_left_at(file, level.low) and level.low == level.high)
+    or (covers_writes and (covers_before or Duties.write(file: file) returned :done))
+}
+
+// A write to the file failed without saying whether it took effect.
+pub spec fn has_unconfirmed_write(file: Str) -> Bool {
+  any Duties.write(_, written_file, _) returned answer {
+    written_file == file and answer is not :done and answer is not :refused(_)
+  }
+}
+
+pub spec fn is_named_not_restored(problems: [Problem], file: Str) -> Bool {
+  any problem in problems { problem is :not_restored(named, _) and named == file }
 }

@@ -1,22 +1,5 @@
 import tasks
-
-// A write works, is refused, or fails in a way that hides whether it took effect.
-type Fate = works | refused | lost | lands_unconfirmed
-
-// Each write meets the next of `fates`, and works once they've run out.
-shared type FakeDuties { files: Map<Text, Duty>, fates: List<Fate> = [] }
-
-FakeDuties is Duties {
-  fn write(edit self, _root: grants.Writable, file: Str, duty: Duty) -> Duties.write {
-    fate: Fate = if @fates.is_empty() { :works } else { @fates.remove(0) }
-    if fate is :works | :lands_unconfirmed { @files[file] = duty }
-    match fate {
-      :works => :done
-      :refused => :refused(:denied)
-      :lost | :lands_unconfirmed => :unconfirmed(:other)
-    }
-  }
-}
+import ./fake_duties { FakeDuties, Fate }
 
 with Duties = FakeDuties { files: Map.of_pairs([("a", 30), ("b", 40), ("c", 50)]) }
 

@@ -1,0 +1,22 @@
+// Duty files whose writes fail as a test tells them to.
+import grants
+import ./curves { Duty }
+import ./duties { Duties }
+
+// A write works, is refused, or fails in a way that hides whether it took effect.
+pub type Fate = works | refused | lost | lands_unconfirmed
+
+// Each write meets the next of `fates`, and works once they've run out.
+pub shared data FakeDuties { files: Map<Text, Duty>, fates: List<Fate> = [] }
+
+pub FakeDuties is Duties {
+  fn write(edit self, _root: grants.Writable, file: Str, duty: Duty) -> Duties.write {
+    fate: Fate = if @fates.is_empty() { :works } else { @fates.remove(0) }
+    if fate is :works | :lands_unconfirmed { @files[file] = duty }
+    match fate {
+      :works => :done
+      :refused => :refused(:denied)
+      :lost | :lands_unconfirmed => :unconfirmed(:other)
+    }
+  }
+}

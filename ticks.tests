@@ -1,0 +1,78 @@
+import ./fake_duties { FakeDuties, Fate }
+import ./samples { fan, sensor }
+import ./sensors { Sample }
+
+// Both fans watch one sensor. They start at 50, with a floor of 20 and a step of 10.
+const fans: List<Fan> = [fan("a", ["cpu"]), fan("b", ["cpu"])]
+
+with Duties = FakeDuties { files: Map.of_pairs([("a", 50), ("b", 50)]) }
+
+table Weather | contents: Str {
+  cold        | "0"
+  mild        | "54"
+  hot         | "100"
+  garbled     | "ERR"
+}
+
+fn tick(edit levels: List<Level>, weather: Weather, fates: [Fate]) -> Report {
+  sample = Sample { contents: copy weather.contents.bytes, modified: Clock.now() }
+  Sensors.read.answer_next(:ok(sample))
+  Duties.fates = copy fates
+  run_tick(grants.fake_folder(), Layout([sensor("cpu")], fans), edit levels)
+}
+
+fn initial_levels() -> List<Level> { [Level.exactly(50), Level.exactly(50)] }
+
+test "after a restore is refused, the next tick steps from the duty that stayed" {
+  var levels = initial_levels()
+  report = tick(edit levels, :hot, [:works, :refused, :refused])
+  expect report.problems == [:write_failed("b", :denied), :not_restored("a", :denied)]
+  expect report.fans.map(each => each.written) == [60, 50]
+
+  _ = tick(edit levels, :cold, [])
+  expect Duties.files.values() == [50, 40]
+}
+
+test "after a restore goes unconfirmed, the next tick is within a step of both duties" {
+  var levels = initial_levels()
+  report = tick(edit levels, :mild, [:works, :refused, each(Fate.lost, :lands_unconfirmed)])
+  expect report.outcome == :partly_applied and report.fans[0].written is none
+
+  (weather, duty) = each((Weather.cold, 44), (Weather.hot, 60))
+  _ = tick(edit levels, weather, [])
+  expect Duties.files["a"] == duty
+}
+
+test "a jump to full speed that's in doubt is stepped down from, though it never landed" {
+  var levels = initial_levels()
+  _ = tick(edit levels, :garbled, [:lost, :lost])
+  expect Duties.files["a"] == 50
+
+  _ = tick(edit levels, :cold, [])
+  expect Duties.files.values() == [90, 40]
+}
+
+type Ticks = List<(Weather, [Fate; 4])> where it.size <= 8
+
+test "over any run of failing ticks, no fan jumps and each report is true" (ticks: Ticks) {
+  var levels = initial_levels(), may_have_jumped = [false, false], in_doubt = [false, false]
+  for (weather, fates) in ticks {
+    before = Duties.files.values()
+    report = tick(edit levels, weather, fates)
+    for at, each in fans {
+      held = Duties.files[each.file]
+      change = held - before[at]
+      expect held >= 20 and change >= -10
+      expect change <= 10 or (weather is :garbled and held == 100) or may_have_jumped[at]
+      if report.fans[at].written is some(duty) { expect duty == held }
+
+      is_named = report.problems.any(one => one is :not_restored(file, _) and file == each.file)
+      if report.outcome is not :applied and not is_named {
+        expect change == 0 or (in_doubt[at] and change > 0)
+      }
+
+      in_doubt[at] = report.fans[at].written is none
+      may_have_jumped[at] = in_doubt[at] and (may_have_jumped[at] or weather is :garbled)
+    }
+  }
+}
