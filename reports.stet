@@ -44,8 +44,39 @@ pub Problem is Shown {
   }
 }
 
+// A tick that fails names a failed write, and it's partly applied just if it names a failed
+// restore.
+pub spec fn agrees_with(outcome: Outcome, problems: [Problem]) -> Bool {
+  (outcome is not :applied) == (any problem in problems { problem is :write_failed(_, _) })
+    and (outcome is :partly_applied) == any problem in problems { problem is :not_restored(_, _) }
+}
+
+// The problem is about a sensor, and agrees with its reading.
+pub spec fn is_true_of_readings(problem: Problem, readings: Map<Text, Reading>) -> Bool {
+  match problem {
+    :stale(file, age) => readings.get(file) is some(:stale(_, found)) and found == age
+    :garbled(file) => readings.get(file) == :garbled
+    :unreadable(file, reason) => readings.get(file) == :unreadable(reason)
+    :write_failed(_, _) | :not_restored(_, _) => false
+  }
+}
+
+pub spec fn names_bad_sensors(problems: [Problem], readings: Map<Text, Reading>) -> Bool {
+  every file, reading in readings {
+    match reading {
+      :fresh(_) => true
+      :stale(_, age) => problems.has(:stale(file, age))
+      :garbled => problems.has(:garbled(file))
+      :unreadable(reason) => problems.has(:unreadable(file, reason))
+    }
+  }
+}
+
 // Returns a problem for each reading that isn't fresh.
 pub fn sensor_problems(readings: Map<Text, Reading>) -> List<Problem> {
+  claim names_bad_sensors(result, readings)
+  claim every problem in result { is_true_of_readings(problem, readings) }
+
   readings.filter_map((file, reading) => match reading {
     :fresh(_) => none
     :stale(_, age) => Problem.stale(file, age)

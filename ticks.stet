@@ -3,11 +3,13 @@ import grants
 import ./duties { Duties }
 import ./layouts { Fan, Layout, is_sensor }
 import ./plans { Level, is_blind, plan }
-import ./reports { FanReport, Report, sensor_problems }
+import ./reports {
+  FanReport, Report, agrees_with, is_true_of_readings, names_bad_sensors, sensor_problems,
+}
 import ./sensors { Sensors, read_all, was_read_as }
 import ./writes {
   Change, all_writes_worked, apply, covers_file, has_previous_duty, has_unconfirmed_write,
-  is_named_not_restored, was_left_at,
+  is_named_not_restored, is_true_of_writes, restore_failed, was_left_at,
 }
 
 // There's a level for each fan, and none of them is below its fan's floor. Only a jump to full
@@ -115,6 +117,19 @@ pub fn run_tick(root: grants.Writable, layout: Layout, edit levels: List<Level>)
     every at, fan in layout.fans {
       has_previous_duty(fan.file, (old levels)[at].high)
         or is_named_not_restored(result.problems, fan.file)
+    }
+  }
+
+  // The problems name each bad sensor, and none is made up. A rollback works if its writes do.
+  claim names_bad_sensors(result.problems, result.readings)
+  claim every problem in result.problems {
+    is_true_of_readings(problem, result.readings) or is_true_of_writes(problem)
+  }
+
+  claim agrees_with(result.outcome, result.problems)
+  claim every at, fan in layout.fans {
+    if is_named_not_restored(result.problems, fan.file) {
+      restore_failed(fan.file, (old levels)[at].high)
     }
   }
 

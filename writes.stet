@@ -4,7 +4,7 @@ import system { FsError }
 import ./curves { Duty }
 import ./duties { Duties }
 import ./plans { Level }
-import ./reports { Outcome, Problem }
+import ./reports { Outcome, Problem, agrees_with }
 
 pub data Change { file: Text, before: Level, duty: Duty }
 
@@ -66,6 +66,15 @@ pub fn apply(root: grants.Writable, changes: [Change]) -> Settled {
     }
   }
 
+  // The problems are true, and the outcome agrees with them.
+  claim every problem in result.problems { is_true_of_writes(problem) }
+  claim agrees_with(result.outcome, result.problems)
+  claim every change in changes {
+    if is_named_not_restored(result.problems, change.file) {
+      restore_failed(change.file, change.before.high)
+    }
+  }
+
   var pending = Pending { levels: changes.map(change => change.before), touched: 0 }
   for at, change in changes {
     invariant pending.touched == at and pending.levels.size == changes.size and all_writes_worked()
@@ -102,7 +111,7 @@ fn roll_back(
   cause: Problem,
 ) -> Settled {
   proved require pending.touched <= changes.size, pending.levels.size == changes.size
-  proved require has_distinct_files(changes)
+  proved require has_distinct_files(changes), cause is :write_failed(_, _)
 
   claim before Duties.write(_, file, duty) {
     any change in changes { change.file == file and duty == change.before.high }
@@ -158,6 +167,14 @@ fn roll_back(
     }
   }
 
+  claim agrees_with(result.outcome, result.problems)
+  claim every problem in result.problems { problem == cause or is_true_of_writes(problem) }
+  claim every change in changes {
+    if is_named_not_restored(result.problems, change.file) {
+      restore_failed(change.file, change.before.high)
+    }
+  }
+
   Pending { levels, touched } = take pending
   var settled = Settled { outcome: :rolled_back, levels, problems: [cause] }
   for at, change in changes[..touched] {
@@ -189,6 +206,9 @@ fn level_after(before: Level, duty: Duty, answer: Duties.write) -> Level {
 }
 
 fn failure_of(answer: Duties.write) -> FsError? {
+  claim (result is none) == (answer is :done)
+  claim if answer is :refused(reason) | :unconfirmed(reason) { result == reason }
+
   match answer {
     :done => none
     :refused(reason) | :unconfirmed(reason) => reason
@@ -243,4 +263,19 @@ pub spec fn has_unconfirmed_write(file: Str) -> Bool {
 
 pub spec fn is_named_not_restored(problems: [Problem], file: Str) -> Bool {
   any problem in problems { problem is :not_restored(named, _) and named == file }
+}
+
+// The problem is about a fan, and a write to its file did fail for that reason.
+pub spec fn is_true_of_writes(problem: Problem) -> Bool {
+  (problem is :write_failed(file, reason) | :not_restored(file, reason))
+    and any Duties.write(_, written_file, _) returned answer {
+      written_file == file and failure_of(answer) == reason
+    }
+}
+
+// The latest write to the file was of its previous duty, and it failed.
+pub spec fn restore_failed(file: Str, previous: Duty) -> Bool {
+  last Duties.write(file: file, duty: written) returned answer
+    and written == previous
+    and answer is not :done
 }
