@@ -42,5 +42,8 @@
 - A curve's temperatures have to rise, but its duties needn't. A step is from 1 to 100.
 - `Controller` refuses a path that's listed twice or isn't plain (such as `./a`, `/a` or `a/../b`), a
   `max_age` that isn't above zero, a fan that watches nothing or an unlisted sensor, and an
-  `initial_duty` below the floor. It compares paths by spelling, so it can't tell that two of them
-  reach one file through a linked folder or on a disk that ignores case.
+  `initial_duty` below the floor.
+- Two names are one file if they have the same device and inode, so a hard link counts too. Two
+  sensors may be one file.
+- A duty file that can't be looked up as a tick begins, or that changes while the files are being
+  compared, isn't written in that tick, which rolls back.

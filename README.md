@@ -42,6 +42,10 @@ fn main() {
   at them directly.
 - **A duty file** gets a whole percentage and a newline. It has to exist already. Each tick replaces
   it by a rename from a hidden file, so the controller needs to write in its folder too.
+- **Each fan needs a file of its own.** Two paths can lead to one file, through a linked folder or on
+  a disk that ignores case. So each tick begins by comparing the files, and if a duty file is also a
+  sensor's or another fan's, its write fails with `:link` and the tick rolls back. That misses a link
+  that's made during the tick, and a sensor that can't be looked up at that moment.
 - **A curve** is straight between its points and level beyond its ends, and rounds up.
 - **`initial_duty`** is what the fan runs at before the first tick, and is 100 if you leave it out.
   Duty files are never read, so the step limit holds only if this is right and nothing else writes

@@ -11,10 +11,13 @@ pub port Duties {
     -> done | refused(FsError) | unconfirmed(FsError)
 }
 
-pub data DutyFiles {}
+// It refuses each file in `refusals`, for the reason that's given there.
+pub data DutyFiles { refusals: Map<Text, FsError> = Map() }
 
 pub DutyFiles is Duties {
   fn write(self, root: grants.Writable, file: Str, duty: Duty) -> Duties.write {
+    if @refusals.get(file) is some(reason) { return :refused(reason) }
+
     // A missing file isn't created, or a mistyped name would seem to work and drive no fan.
     found = root.readable.stat(file) catch e { return :refused(e.reason) }
     before = found else return :refused(:missing)

@@ -8,6 +8,7 @@ pub module
 must not panic
 
 import grants
+import ./aliases { find_refusals }
 import ./curves
 import ./duties { Duties, DutyFiles }
 import ./layouts { Layout }
@@ -48,7 +49,8 @@ pub fn Controller.new(take root: grants.Writable, sensors: [Sensor], fans: [Fan]
 // Reads every sensor, and moves every fan toward its target. It never fails, so that a control loop
 // keeps going. Whatever went wrong is in the report.
 pub fn Controller.tick(edit self) -> Report uses Clock, files, tasks {
-  with Sensors = (SensorFiles {}), Duties = (DutyFiles {}) {
+  refusals = find_refusals(@root.readable, @layout)
+  with Sensors = (SensorFiles {}), Duties = (DutyFiles { refusals }) {
     run_tick(@root, @layout, edit @levels)
   }
 }

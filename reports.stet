@@ -38,6 +38,8 @@ pub Problem is Shown {
       :stale(file, age) => "the sensor {file} was last written {age} ago"
       :garbled(file) => "the sensor {file} doesn't hold a temperature"
       :unreadable(file, reason) => "the sensor {file} can't be read: {reason}"
+      :write_failed(file, :link) =>
+        "the fan {file} can't be written: it's a link, or the same file as a sensor or another fan"
       :write_failed(file, reason) => "the fan {file} can't be written: {reason}"
       :not_restored(file, reason) => "the fan {file} may not be at its previous duty: {reason}"
     }

@@ -68,3 +68,14 @@ mv tree/sensors tree/real_sensors
 ln -s real_fans tree/fans
 ln -s real_sensors tree/sensors
 tick "applied" "90 80"
+
+# But a duty isn't written over a sensor that a linked folder gives a second name.
+sed -i.old 's|"fans/rear"|"fans/cpu"|' src/main.stet
+stet build --dev -o demo
+new_tree
+mv tree/fans/front tree/sensors
+rm -r tree/fans
+ln -s sensors tree/fans
+same "$(./demo tree 1 | head -n 1)" \
+  "problem: the fan fans/cpu can't be written: it's a link, or the same file as a sensor or another fan"
+same "$(cat tree/sensors/front) $(cat tree/sensors/cpu)" "100 60"
