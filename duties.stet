@@ -16,6 +16,14 @@ pub data DutyFiles { refusals: Map<Text, FsError> = Map() }
 
 pub DutyFiles is Duties {
   fn write(self, root: grants.Writable, file: Str, duty: Duty) -> Duties.write {
+    // It saves this duty in this file and nothing else, and it's only done if the save worked.
+    claim never uses files except [grants.Readable.stat, grants.Writable.save]
+    claim before grants.Writable.save(_, name, contents) {
+      name == file and contents == duty_line(duty).bytes and not @refusals.has(file)
+    }
+
+    claim (result is :done) == grants.Writable.save returned _
+
     if @refusals.get(file) is some(reason) { return :refused(reason) }
 
     // A missing file isn't created, or a mistyped name would seem to work and drive no fan.
@@ -23,7 +31,7 @@ pub DutyFiles is Duties {
     before = found else return :refused(:missing)
     if why_not_regular(before.kind) is some(reason) { return :refused(reason) }
 
-    root.save(file, "{duty}\n") catch e {
+    root.save(file, duty_line(duty)) catch e {
       // A save can fail after it has replaced the file, and one that timed out may still do so.
       if e.reason is :busy | :canceled { return :unconfirmed(e.reason) }
       after = root.readable.stat(file) catch _ { return :unconfirmed(e.reason) }
@@ -33,3 +41,5 @@ pub DutyFiles is Duties {
     :done
   }
 }
+
+fn duty_line(duty: Duty) -> Text { "{duty}\n" }

@@ -11,7 +11,7 @@ import grants
 import ./aliases { find_refusals }
 import ./curves
 import ./duties { Duties, DutyFiles }
-import ./layouts { Layout }
+import ./layouts { Layout, is_sensor }
 import ./plans { Level }
 import ./reports
 import ./sensors { SensorFiles, Sensors }
@@ -41,6 +41,14 @@ pub unique type Controller { root: grants.Writable, layout: Layout, levels: List
 // Checks that the sensors and fans fit together. It doesn't touch any file.
 pub fn Controller.new(take root: grants.Writable, sensors: [Sensor], fans: [Fan]) -> Controller
     fails LayoutError {
+  claim if succeeds {
+    identical(result.layout.sensors, sensors) and identical(result.layout.fans, fans)
+  }
+
+  claim if succeeds {
+    every at, fan in fans { result.levels[at] == Level.exactly(fan.initial_duty) }
+  }
+
   layout = Layout(sensors, fans)
   levels = layout.fans.map(fan => Level.exactly(fan.initial_duty))
   Controller { root, layout, levels }
@@ -49,6 +57,30 @@ pub fn Controller.new(take root: grants.Writable, sensors: [Sensor], fans: [Fan]
 // Reads every sensor, and moves every fan toward its target. It never fails, so that a control loop
 // keeps going. Whatever went wrong is in the report.
 pub fn Controller.tick(edit self) -> Report uses Clock, files, tasks {
+  // It's one call of `run_tick`, on the duties that the last one left, and its report is passed on.
+  claim run_tick.calls.size == 1
+  claim before run_tick(_, layout, levels) {
+    identical(layout, (old self).layout) and levels == (old self).levels
+  }
+
+  claim every run_tick(_, _, levels) returned report {
+    levels == @levels and identical(report, result)
+  }
+
+  claim identical(@layout, old @layout)
+
+  // What reaches the disk is the reads of sensor files, and the saves of duty files that were
+  // cleared.
+  claim never uses files except [grants.Readable.stat, grants.Readable.read, grants.Writable.save]
+  claim before grants.Readable.read(_, file, _) { is_sensor((old self).layout.sensors, file) }
+  claim before grants.Writable.save(_, file, _) {
+    (any fan in (old self).layout.fans { fan.file == file })
+      and last find_refusals returned refusals
+      and not refusals.has(file)
+  }
+
+  claim before find_refusals(_, layout) { identical(layout, (old self).layout) }
+
   refusals = find_refusals(@root.readable, @layout)
   with Sensors = (SensorFiles {}), Duties = (DutyFiles { refusals }) {
     run_tick(@root, @layout, edit @levels)

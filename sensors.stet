@@ -125,6 +125,19 @@ pub data SensorFiles {}
 
 pub SensorFiles is Sensors {
   fn read(self, root: grants.Readable, file: Str) -> Sensors.read {
+    // It reads this file and no other, and the sample is what it found there.
+    claim never uses files except [grants.Readable.stat, grants.Readable.read]
+    claim before grants.Readable.read(_, name, _) {
+      name == file and grants.Readable.stat returned _
+    }
+
+    claim if result is :ok(sample) {
+      (any grants.Readable.read(_, _, _) returned contents { contents == sample.contents })
+        and any grants.Readable.stat(_, name) returned found {
+          name == file and found is some(stat) and stat.modified.moment() == sample.modified
+        }
+    }
+
     // The date is taken first, so if the file changes in between, the reading only looks older.
     found = root.stat(file) catch e { return :failed(e.reason) }
     stat = found else return :failed(:missing)
