@@ -11,7 +11,7 @@ import grants
 import ./aliases { find_refusals }
 import ./curves
 import ./duties { Duties, DutyFiles }
-import ./layouts { Layout, is_sensor }
+import ./layouts { Layout, fit_together, is_sensor }
 import ./plans { Level }
 import ./reports
 import ./sensors { SensorFiles, Sensors }
@@ -41,6 +41,7 @@ pub unique type Controller { root: grants.Writable, layout: Layout, levels: List
 // Checks that the sensors and fans fit together. It doesn't touch any file.
 pub fn Controller.new(take root: grants.Writable, sensors: [Sensor], fans: [Fan]) -> Controller
     fails LayoutError {
+  claim succeeds == fit_together(sensors, fans)
   claim if succeeds {
     identical(result.layout.sensors, sensors) and identical(result.layout.fans, fans)
   }

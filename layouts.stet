@@ -52,6 +52,7 @@ pub LayoutError is Shown {
 }
 
 pub fn Layout.new(sensors: [Sensor], fans: [Fan]) -> Layout fails LayoutError {
+  claim succeeds == fit_together(sensors, fans)
   claim if succeeds {
     identical(result.sensors, sensors) and identical(result.fans, fans)
   }
@@ -77,6 +78,19 @@ pub fn Layout.new(sensors: [Sensor], fans: [Fan]) -> Layout fails LayoutError {
   }
 
   Layout { sensors: copy sensors, fans: copy fans }
+}
+
+pub spec fn fit_together(sensors: [Sensor], fans: [Fan]) -> Bool {
+  has_distinct_sensors(sensors)
+    and (every sensor in sensors { is_plain_path(sensor.file) and sensor.max_age > 0s })
+    and every at, fan in fans {
+      is_plain_path(fan.file)
+        and not is_sensor(sensors, fan.file)
+        and (every other in 0..at { fans[other].file != fan.file })
+        and fan.watches.size > 0
+        and (every file in fan.watches { is_sensor(sensors, file) })
+        and fan.floor <= fan.initial_duty
+    }
 }
 
 pub spec fn has_distinct_sensors(sensors: [Sensor]) -> Bool {
