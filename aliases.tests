@@ -66,6 +66,11 @@ test "a sensor that can't be looked up doesn't keep its fan from full speed" {
   expect Fs.files["s/b"] == "100\n"
 }
 
+test "a missing duty file is reported as missing" {
+  var controller = start([], ["s/c"])
+  expect controller.tick().problems == [:write_failed("s/c", :missing)]
+}
+
 test "a duty file that couldn't be looked up isn't written, though the next try would work" {
   var controller = start(["s/a"], ["g/a"])
   Fs.stat_path.answer_next(:failed(:other))

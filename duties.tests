@@ -41,3 +41,12 @@ test "whatever the disk does, the answer is true of the file" {
     else => contents == "50\n" or contents == "60\n"
   }
 }
+
+test "a failed save isn't called refused just because another call failed too" {
+  Fs.write_file("fan", "50\n")
+  Fs.syncs_before_failure = 1
+  Fs.failing_calls = [each(0..24)]
+  answer = write("fan", 60)
+  expect answer is not :done
+  if answer is :refused(_) { expect Fs.files["fan"] == "50\n" }
+}

@@ -93,3 +93,30 @@ test "a tick reads the sensor files alone, and changes nothing but the duty file
   expect Fs.files == expected
   expect Fs.read.calls.size == 3 and Disk.read_at.calls.is_empty()
 }
+
+test "a tick that's canceled between its writes rolls back" {
+  var controller = start()
+  Fs.write_file("cpu", "90\n")
+  (report, _) = tasks.race(
+    () => controller.tick(),
+    () => {
+      while Fs.files["front"] == "50\n" { _ = tasks.sleep(0s) }
+    },
+  )
+
+  expect report.outcome == :rolled_back and report.problems == [:write_failed("rear", :canceled)]
+  expect duties() == ["50", "50"]
+}
+
+test "a power cut at any point in a tick leaves each file with its old duty or its new one" {
+  var controller = start()
+  Fs.write_file("cpu", "90\n")
+  _ = controller.tick()
+  changes_in_a_tick = Fs.changes_tried
+
+  Disk.power_loss_after = each(0..=changes_in_a_tick)
+  report = controller.tick()
+  Disk.restart(each(0..8))
+  expect duties().all(duty => duty == "60" or duty == "70")
+  if report.outcome is :applied { expect duties() == ["70", "70"] }
+}

@@ -1,7 +1,8 @@
+import file_details
 import system { FakeDisk }
 import ./samples { sensor }
 
-with Fs, Disk = FakeDisk.new()
+with Fs, Disk, FileInfo, FileControl = FakeDisk.new()
 
 fn read_file(file: Str) -> Reading {
   with Sensors = (SensorFiles {}) { read_one(grants.fake_folder().readable, sensor(file)) }
@@ -12,6 +13,7 @@ test parse_temperature {
   "41.5\n"               => 41.5
   " +41.125\r\n"         => 41.125
   "41.300000000000004\n" => 41.3
+  "41.2996"              => 41.3
   "-12.5"                => -12.5
   "-273.15"              => -273.15
   "-273.16"              => none
@@ -66,6 +68,17 @@ test "a file that can't be used says why" {
   expect read_file("locked") == :unreadable(:denied)
   expect read_file("rack") == :unreadable(:is_folder)
   expect read_file("absent") == :unreadable(:missing)
+}
+
+test "a file may have 4,096 bytes" {
+  Fs.write_file("padded", "40".pad_end(4096))
+  expect read_file("padded") == :fresh(40)
+}
+
+test "a link isn't read, since its date isn't that of its temperature" {
+  Fs.write_file("real", "40")
+  file_details.make_symlink("real", "linked")
+  expect read_file("linked") == :unreadable(:link)
 }
 
 type OneHangs {}
