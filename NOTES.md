@@ -12,6 +12,9 @@
   report names each fan that wasn't. If such a file may hold either of two duties, the higher counts
   as its previous duty, and the next one is within a step of both. If they're more than two steps
   apart, which takes a jump to full speed, the fan steps down from 100.
+- **Should a sensor that can't be looked up hold back the fans?** A duty file might be that sensor
+  under a second name, and the tick can't tell. It writes anyway, since that sensor's fans have to go
+  to full speed. So a tree that's wrongly linked can still lose a reading in such a tick.
 - **What do the files hold, and when is a reading stale?** The spec doesn't say. A sensor file has
   degrees Celsius, a duty file has a whole percentage, and a reading's age is that of its file.
 
@@ -22,12 +25,15 @@
 3. No fan is ever set below its floor or above 100.
 4. A tick changes all the fans or none. If a write fails, the fans already written get their
    previous duties back, and one that can't is named in the report.
-5. Only sensor files are read, and only duty files are written.
+5. Only sensor files are read, and only duty files are written. A duty file that's also a sensor or
+   another fan, under any name, isn't written.
 6. The report tells the truth about what was read, what was written and what went wrong.
 
 ## Other rules
 - A reading that's exactly `max_age` old is fresh. One that's dated more than `max_age` in the future
   is stale.
+- Sensors are read in turn, and each is judged as it's read. So a slow read holds up every write,
+  and can leave an earlier fresh reading older than its `max_age` by then.
 - A read that's still waiting after the sensor's `max_age` is given up, and counts as unreadable.
   A file system that blocks the whole thread, as a dead network mount can, still holds up the tick.
 - Temperatures are rounded to a thousandth of a degree. One below absolute zero is garbled, and a

@@ -96,25 +96,57 @@ tmp/demo tmp/tree 3
 ```
 
 ## What's proved
-These hold for any sensors, fans and readings, and whichever reads and writes fail.
+These hold for any sensors, fans and readings, over any number of ticks, and whichever reads and
+writes fail.
+
+**Readings**
+- The report has a reading for each listed sensor, which says what came of reading its file. It's
+  fresh just if the file held a temperature, and was dated within that sensor's own `max_age` of a
+  time that the clock gave after the read.
+
+**Duties**
 - If a fan's sensors are all fresh, its target is what its curve gives for the hottest, or its floor
   if that's higher. A tick that applies moves it there, or a whole step toward there, unless an
   earlier failed restore left its duty in doubt.
-- A tick that applies leaves a fan at 100 if it watches a sensor that's reported as stale, garbled or
-  unreadable.
+- A tick that applies leaves a fan at 100 if it watches a sensor that's stale, garbled or unreadable.
 - No write, even in a tick that fails, is below the fan's floor, above 100, or more than a step below
-  the duty that the controller had for it when the tick began.
-- A tick applies exactly when all of its writes work, and the report then has the duties that were
-  written. If it says `:rolled_back`, each fan either wasn't changed or was given its previous duty
-  back.
-- A tick asks to read only the listed sensor files and to write only the listed duty files, and no
-  path is listed as both.
+  any duty that the fan may have had when the tick began.
+- Nor is one more than a step above, with two exceptions. A fan with a bad sensor may get 100. And
+  if such a jump couldn't be undone and is still in doubt, the fan may get 100 or a step less, even
+  if the jump never reached its file.
+
+**Failed writes**
+- A tick applies exactly when all of its writes work.
+- If it doesn't, each fan either wasn't changed, or was given its previous duty back, or is named as
+  `:not_restored`. Where the previous duty was in doubt, that means the higher one. A fan is only
+  named if its restore was tried and failed, and the outcome is `:partly_applied` just if one is.
+- The controller starts from each `initial_duty`, and what it remembers always covers every duty that
+  its writes may have left in the file. A `written` duty is the one that they did leave. It's none
+  only after a write that failed without saying whether it took effect.
+- The problems name each bad sensor, and a failed write if there was one. None of them is made up.
+
+**Files**
+- A tick reads only the listed sensor paths, saves only to the listed duty paths, and otherwise only
+  looks files up. No path is listed as both.
+- It doesn't save to a duty file that it couldn't look up as it began, or found to be the same file
+  as a sensor or another fan.
+- `Controller` accepts exactly the sensors and fans that NOTES.md says fit together.
 - The package's own code never panics.
 
-The proofs stop at the requests to read and write a file. These are only tested, against a plain
-model, on a simulated disk that fails, and on real files:
-- reading a file and its date, parsing its temperature, and timing it by the clock
-- writing a duty file, and telling whether a failed write changed it
-- that a rollback succeeds whenever its writes do, even after a cancel or a deadline
-- the report's problems, and its `written` duties after a tick that fails
-- starting from `initial_duty`, and which sensors and fans `Controller` refuses
+### Where the proofs stop
+They stop at the standard library's calls to look up, read and save a file, and at the clock. What
+they say of a duty file assumes that it starts at `initial_duty`, that nothing else writes it, and
+that a save which timed out doesn't land after a later one.
+
+These are only tested, against a plain model, on a simulated disk that fails, and on real files:
+- parsing a temperature, and telling whether a path is plain
+- that a good sensor file does get read, and a good duty file does get written
+- refusing a link, a pipe or an oversized file, and giving up on a read that hangs
+- telling whether a failed save changed the file
+- that looking files up shows which are the same, even while a sensor is being replaced
+- that a rollback's writes get through after a cancel or a deadline
+- that a power cut leaves each duty file with its old duty or its new one
+- the order and the wording of the problems, and which error `Curve` or `Controller` fails with
+
+The ranges of a duty, a step and a temperature are checked at run time, where your code makes one
+from a number that the compiler can't bound.
