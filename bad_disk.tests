@@ -1,0 +1,79 @@
+// Runs a controller on a disk whose saves hang or fail, though its files can still be looked up.
+import grants
+import system { FakeDisk, OpenFile }
+import tasks
+import ./fancurve { Controller, Report }
+import ./samples { fan, sensor }
+
+with Fs, Disk = FakeDisk.new()
+
+// Each sync takes this long.
+type SlowDisk { delay: Duration }
+
+SlowDisk is Disk {
+  forward open, open_like, open_to_change, open_above, save_target, draft, draft_in_turn, draft_like
+  forward create_to_replace, publish, copy_range, read_at, read_at_yielding, write_at, sync, resize
+  forward reserve, truncate_and_reopen, size, stat_file, lock, is_locked, sync_parent, unlink
+  forward keep_open, free_space, close, real_path
+
+  fn sync_yielding(self, file: OpenFile, whole: Bool) -> Disk.sync_yielding {
+    if tasks.sleep(@delay) is not :woke { return :canceled }
+    Disk.sync_yielding(file, whole)
+  }
+}
+
+const fan_files: List<Text> = ["front", "rear"]
+
+// Both fans start at 50, with a floor of 20, a step of 10, and one percent for each degree.
+fn start() -> Controller {
+  for file in fan_files { Fs.write_file(file, "50\n") }
+  Controller(grants.fake_folder(), [sensor("cpu")], fan_files.map(file => fan(file, ["cpu"])))
+}
+
+fn duties() -> List<Int> {
+  fan_files.map(file => Fs.files[file].trim().to_int() else panic("{file} holds no duty"))
+}
+
+fn tick_at(edit controller: Controller, temperature: Str) -> Report {
+  Fs.write_file("cpu", temperature)
+  controller.tick()
+}
+
+// Takes this long whatever the deadline, as a call that blocks the thread does.
+fn block_for(delay: Duration) { _ = tasks.uncanceled(forever, () => tasks.sleep(delay)) }
+
+test "a fan doesn't jump after a tick that began long past its deadline" {
+  var controller = start()
+  _ = tasks.limit_waits(1s, () => {
+    block_for(7s)
+    tick_at(edit controller, "50")
+  })
+
+  expect duties() == [50, 50]
+  _ = tick_at(edit controller, "50")
+  expect duties() == [50, 50]
+}
+
+test "a fan doesn't jump after a save that hung past the tick's deadline" {
+  var controller = start()
+  _ = with Disk = (SlowDisk { delay: 1m }) {
+    tasks.limit_waits(1s, () => tick_at(edit controller, "ERR"))
+  }
+
+  expect duties() == [50, 50]
+  _ = tick_at(edit controller, "50")
+  expect duties() == [50, 50]
+}
+
+test "a fan doesn't jump after a restore that reached its file but couldn't be synced" {
+  var controller = start()
+  Fs.denied.push("rear")
+  Fs.syncs_before_failure = 3  // Each save syncs its new file, and then the folder.
+  _ = tick_at(edit controller, "ERR")
+  expect duties() == [50, 50]
+
+  Fs.denied.clear()
+  Fs.syncs_before_failure = none
+  _ = tick_at(edit controller, "50")
+  expect duties() == [50, 50]
+}
