@@ -77,3 +77,52 @@ test "a fan doesn't jump after a restore that reached its file but couldn't be s
   _ = tick_at(edit controller, "50")
   expect duties() == [50, 50]
 }
+
+table Weather | contents: Str {
+  cold        | "0"
+  hot         | "100"
+  garbled     | "ERR"
+}
+
+table Span | length: Duration {
+  instant  | 0s
+  brief    | 400ms
+  long     | 3s
+  endless  | 1m
+}
+
+type Countdown = Int where 0 <= it <= 12
+
+// What goes wrong in one tick.
+data Trouble {
+  weather: Weather,
+  deadline: Span,
+  late_by: Span,
+  sync_time: Span,
+  failing_changes: List<Countdown> where it.size <= 3,
+}
+
+type Troubles = List<Trouble> where it.size <= 4
+
+fn tick_in(edit controller: Controller, trouble: Trouble) -> Report {
+  Fs.failing_changes = trouble.failing_changes.map(count => Int(count))
+  with Disk = (SlowDisk { delay: trouble.sync_time.length }) {
+    tasks.limit_waits(trouble.deadline.length, () => {
+      block_for(trouble.late_by.length)
+      tick_at(edit controller, trouble.weather.contents)
+    })
+  }
+}
+
+test "however saves fail or run late, each duty is known and no fan jumps" (troubles: Troubles) {
+  var controller = start()
+  for trouble in troubles {
+    before = duties()
+    report = tick_in(edit controller, trouble)
+    for at, held in duties() {
+      expect report.fans[at].written is some(duty) and duty == held
+      expect (held - before[at]).abs() <= 10 or (trouble.weather is :garbled and held == 100)
+      if report.outcome is :rolled_back { expect held == before[at] }
+    }
+  }
+}

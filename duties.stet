@@ -24,6 +24,9 @@ pub DutyFiles is Duties {
 
     claim (result is :done) == grants.Writable.save returned _
 
+    // A doubt can make a fan jump later, so there's none if a look at the file can settle it.
+    claim if result is :unconfirmed(_) { grants.Readable.stat failed or was_meddled_with() }
+
     if @refusals.get(file) is some(reason) { return :refused(reason) }
 
     // A missing file isn't created, or a mistyped name would seem to work and drive no fan.
@@ -39,6 +42,15 @@ pub DutyFiles is Duties {
     }
 
     :done
+  }
+}
+
+// The file was removed or changed in place, which a save doesn't do.
+spec fn was_meddled_with() -> Bool {
+  any grants.Readable.stat(_, _) returned one {
+    one is none or any grants.Readable.stat(_, _) returned other {
+      one is some(a) and other is some(b) and a != b and a.is_same_file(b)
+    }
   }
 }
 
