@@ -9,9 +9,11 @@
   each report says so. Leaving fans at full speed would be safer for the hardware, but is a partial
   tick.
 - **What if a restore fails too?** The spec doesn't say. The other fans are still restored, and the
-  report names each fan that wasn't. If such a file may hold either of two duties, the higher counts
-  as its previous duty, and the next one is within a step of both. If they're more than two steps
-  apart, which takes a jump to full speed, the fan steps down from 100.
+  report names each fan that wasn't. Looking the file up usually shows which duty it has. If that
+  fails as well, the higher of the two counts as its previous duty, and the next one is within a step
+  of both. If they're more than two steps apart, which takes a jump to full speed, the fan steps down
+  from 100. So a fan that was really at 50 can go to 90, which breaks its step. Reading the duty file
+  would settle it, if the spec allowed that.
 - **Should a sensor that can't be looked up hold back the fans?** A duty file might be that sensor
   under a second name, and the tick can't tell. It writes anyway, since that sensor's fans have to go
   to full speed. So a tree that's wrongly linked can still lose a reading in such a tick.
@@ -43,6 +45,8 @@
 - Only listed sensors are read. One that no fan watches is still read and reported.
 - Every duty file is written in each tick that applies, even if its duty is the same.
 - A rollback also restores the fan whose write failed, if that write may have taken effect.
+- A write or a restore that reaches its file but can't be synced counts as failed. The report's
+  `written` is still the duty that's in the file.
 - A canceled tick rolls back. If the process is killed in a tick, each duty file has its old duty or
   its new one, and nothing restores them.
 - A curve's temperatures have to rise, but its duties needn't. A step is from 1 to 100.

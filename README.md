@@ -116,7 +116,7 @@ writes fail.
   if the jump never reached its file.
 
 **Failed writes**
-- A tick applies exactly when all of its writes work.
+- A tick applies exactly when all of its writes work, and it isn't found to be canceled before one.
 - If it doesn't, each fan either wasn't changed, or was given its previous duty back, or is named as
   `:not_restored`. Where the previous duty was in doubt, that means the higher one. A fan is only
   named if its restore was tried and failed, and the outcome is `:partly_applied` just if one is.
@@ -136,13 +136,15 @@ writes fail.
 ### Where the proofs stop
 They stop at the standard library's calls to look up, read and save a file, and at the clock. What
 they say of a duty file assumes that it starts at `initial_duty`, that nothing else writes it, and
-that a save which timed out doesn't land after a later one.
+that a save which has failed doesn't replace the file afterward.
 
 These are only tested, against a plain model, on a simulated disk that fails, and on real files:
 - parsing a temperature, and telling whether a path is plain
 - that a good sensor file does get read, and a good duty file does get written
 - refusing a link, a pipe or an oversized file, and giving up on a read that hangs
-- telling whether a failed save changed the file
+- telling whether a failed save changed the file, so that a duty isn't in doubt as long as its file
+  can be looked up
+- noticing a cancel or a deadline
 - that looking files up shows which are the same, even while a sensor is being replaced
 - that a rollback's writes get through after a cancel or a deadline
 - that a power cut leaves each duty file with its old duty or its new one

@@ -4,11 +4,12 @@ import system { FsError }
 import ./curves { Duty }
 import ./file_kinds { why_not_regular }
 
-// After `refused` the file is as it was. After `unconfirmed` it has the old duty or the new one.
+// After `refused` the file is as it was. After `unsynced` it has the new duty, which a power cut
+// might undo. After `unconfirmed` it has the old duty or the new one.
 // Marking this `writes root` would make every importer trust the package.
 pub port Duties {
   write(root: grants.Writable, file: Str, duty: Duty) keeps within forever
-    -> done | refused(FsError) | unconfirmed(FsError)
+    -> done | refused(FsError) | unsynced(FsError) | unconfirmed(FsError)
 }
 
 // It refuses each file in `refusals`, for the reason that's given there.
@@ -35,10 +36,12 @@ pub DutyFiles is Duties {
     if why_not_regular(before.kind) is some(reason) { return :refused(reason) }
 
     root.save(file, duty_line(duty)) catch e {
-      // A save can fail after it has replaced the file, and one that timed out may still do so.
-      if e.reason is :busy | :canceled { return :unconfirmed(e.reason) }
-      after = root.readable.stat(file) catch _ { return :unconfirmed(e.reason) }
-      return if after == before { :refused(e.reason) } else { :unconfirmed(e.reason) }
+      // A save can fail before or after its rename. Even one that timed out won't rename later,
+      // since only its syncs go on without it.
+      looked = root.readable.stat(file) catch _ { return :unconfirmed(e.reason) }
+      after = looked else return :unconfirmed(e.reason)
+      if after == before { return :refused(e.reason) }
+      return if after.is_same_file(before) { :unconfirmed(e.reason) } else { :unsynced(e.reason) }
     }
 
     :done

@@ -24,10 +24,10 @@ test "a full disk leaves the old duty" {
   expect Fs.files["fan"] == "50\n"
 }
 
-test "a write that fails after replacing the file isn't called refused" {
+test "a write that fails after replacing the file says that it did" {
   Fs.write_file("fan", "50\n")
   Fs.syncs_before_failure = 1  // The new file is synced, and then its folder isn't.
-  expect write("fan", 60) is :unconfirmed(_)
+  expect write("fan", 60) is :unsynced(_)
   expect Fs.files["fan"] == "60\n"
 }
 
@@ -36,7 +36,7 @@ test "whatever the disk does, the answer is true of the file" {
   answer = simulate(() => write("fan", 60))
   contents = Fs.files["fan"].utf8_lossy()
   expect match answer {
-    :done => contents == "60\n"
+    :done | :unsynced(_) => contents == "60\n"
     :refused(_) => contents == "50\n"
     else => contents == "50\n" or contents == "60\n"
   }
@@ -49,4 +49,5 @@ test "a failed save isn't called refused just because another call failed too" {
   answer = write("fan", 60)
   expect answer is not :done
   if answer is :refused(_) { expect Fs.files["fan"] == "50\n" }
+  if answer is :unsynced(_) { expect Fs.files["fan"] == "60\n" }
 }

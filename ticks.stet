@@ -9,7 +9,7 @@ import ./reports {
 import ./sensors { Sensors, read_all, was_read_as }
 import ./writes {
   Change, all_writes_worked, apply, covers_file, has_previous_duty, has_unconfirmed_write,
-  is_named_not_restored, is_true_of_writes, restore_failed, was_left_at,
+  is_named_not_restored, is_true_of_writes, restore_failed, was_canceled, was_left_at,
 }
 
 // There's a level for each fan, and none of them is below its fan's floor. Only a jump to full
@@ -67,7 +67,7 @@ pub fn run_tick(root: grants.Writable, layout: Layout, edit levels: List<Level>)
   }
 
   // A tick applies if it can, and then each fan has the duty that was planned and reported.
-  claim (result.outcome is :applied) == all_writes_worked()
+  claim (result.outcome is :applied) == (all_writes_worked() and not was_canceled())
   claim result.fans.size == layout.fans.size
   claim every at, fan in layout.fans {
     planned = plan(fan, (old levels)[at], result.readings)

@@ -1,6 +1,7 @@
 // Makes a tick's writes take effect together, or not at all.
 import grants
 import system { FsError }
+import tasks
 import ./curves { Duty }
 import ./duties { Duties }
 import ./plans { Level }
@@ -23,7 +24,7 @@ pub fn apply(root: grants.Writable, changes: [Change]) -> Settled {
     }
   }
 
-  claim (result.outcome is :applied) == all_writes_worked()
+  claim (result.outcome is :applied) == (all_writes_worked() and not was_canceled())
   claim result.levels.size == changes.size
 
   // All or nothing.
@@ -78,6 +79,7 @@ pub fn apply(root: grants.Writable, changes: [Change]) -> Settled {
   var pending = Pending { levels: changes.map(change => change.before), touched: 0 }
   for at, change in changes {
     invariant pending.touched == at and pending.levels.size == changes.size and all_writes_worked()
+    invariant not was_canceled()
     invariant every i in 0..at {
       was_left_at(changes[i].file, changes[i].duty)
         and pending.levels[i] == Level.exactly(changes[i].duty)
@@ -85,6 +87,11 @@ pub fn apply(root: grants.Writable, changes: [Change]) -> Settled {
 
     invariant every Duties.write(_, file, duty) returned _ {
       any i in 0..at { changes[i].file == file and changes[i].duty == duty }
+    }
+
+    // A write that's tried now would fail without saying that it never began.
+    if is_canceled() {
+      return roll_back(take pending, root, changes, :write_failed(change.file, :canceled))
     }
 
     answer = Duties.write(root, change.file, change.duty)
@@ -97,6 +104,9 @@ pub fn apply(root: grants.Writable, changes: [Change]) -> Settled {
 
   commit(take pending)
 }
+
+// Claims can ask about the calls of this, but not about those of `tasks.is_canceled`.
+fn is_canceled() -> Bool { tasks.is_canceled() }
 
 fn commit(take pending: Pending) -> Settled {
   Pending { levels, .. } = take pending
@@ -196,7 +206,7 @@ fn roll_back(
 
 fn level_after(before: Level, duty: Duty, answer: Duties.write) -> Level {
   match answer {
-    :done => Level.exactly(duty)
+    :done | :unsynced(_) => Level.exactly(duty)
     :refused(_) => before
     :unconfirmed(_) | :timed_out | :canceled | :malformed => Level {
       low: min(before.low, duty),
@@ -207,11 +217,13 @@ fn level_after(before: Level, duty: Duty, answer: Duties.write) -> Level {
 
 fn failure_of(answer: Duties.write) -> FsError? {
   claim (result is none) == (answer is :done)
-  claim if answer is :refused(reason) | :unconfirmed(reason) { result == reason }
+  claim if answer is :refused(reason) | :unsynced(reason) | :unconfirmed(reason) {
+    result == reason
+  }
 
   match answer {
     :done => none
-    :refused(reason) | :unconfirmed(reason) => reason
+    :refused(reason) | :unsynced(reason) | :unconfirmed(reason) => reason
     :timed_out => :busy
     :canceled => :canceled
     :malformed => :other
@@ -228,6 +240,9 @@ pub spec fn all_writes_worked() -> Bool {
   every Duties.write(_, _, _) returned answer { answer is :done }
 }
 
+// The tick was found to be canceled, or past its deadline.
+pub spec fn was_canceled() -> Bool { is_canceled() returned true }
+
 // The latest write to the file was of this duty, and it worked.
 pub spec fn was_left_at(file: Str, duty: Duty) -> Bool {
   last Duties.write(file: file, duty: written) returned :done and written == duty
@@ -242,22 +257,30 @@ pub spec fn has_previous_duty(file: Str, previous: Duty) -> Bool {
 }
 
 // The level covers every duty that the writes so far may have left in the file, given that `before`
-// covered what it held at first. A write that's refused changes nothing, one that's done replaces
-// the duty, and any other may or may not have.
+// covered what it held at first. A write that's refused changes nothing, one that's done or
+// unsynced replaces the duty, and any other may or may not have.
 pub spec fn covers_file(level: Level, file: Str, before: Level) -> Bool {
   covers_writes = every Duties.write(_, written_file, duty) returned answer {
     written_file != file or answer is :refused(_) or level.low <= duty <= level.high
   }
 
   covers_before = level.low <= before.low and before.high <= level.high
-  (was_left_at(file, level.low) and level.low == level.high)
-    or (covers_writes and (covers_before or Duties.write(file: file) returned :done))
+  is_last_written = last Duties.write(file: file, duty: written) returned answer
+    and answer is :done | :unsynced(_)
+    and level.low == written
+    and level.high == written
+
+  was_replaced = any Duties.write(_, written_file, _) returned answer {
+    written_file == file and answer is :done | :unsynced(_)
+  }
+
+  is_last_written or (covers_writes and (covers_before or was_replaced))
 }
 
 // A write to the file failed without saying whether it took effect.
 pub spec fn has_unconfirmed_write(file: Str) -> Bool {
   any Duties.write(_, written_file, _) returned answer {
-    written_file == file and answer is not :done and answer is not :refused(_)
+    written_file == file and answer is not :done | :refused(_) | :unsynced(_)
   }
 }
 
@@ -265,12 +288,15 @@ pub spec fn is_named_not_restored(problems: [Problem], file: Str) -> Bool {
   any problem in problems { problem is :not_restored(named, _) and named == file }
 }
 
-// The problem is about a fan, and a write to its file did fail for that reason.
+// The problem is about a fan, and a write to its file did fail for that reason, or wasn't begun
+// because of a cancel.
 pub spec fn is_true_of_writes(problem: Problem) -> Bool {
-  (problem is :write_failed(file, reason) | :not_restored(file, reason))
+  did_fail = (problem is :write_failed(file, reason) | :not_restored(file, reason))
     and any Duties.write(_, written_file, _) returned answer {
       written_file == file and failure_of(answer) == reason
     }
+
+  did_fail or (problem is :write_failed(_, :canceled) and was_canceled())
 }
 
 // The latest write to the file was of its previous duty, and it failed.

@@ -36,8 +36,9 @@ test "when every write works, every fan has its new duty" {
 
 test "one failed write, wherever it comes, leaves every fan as it was" {
   at = each(0..3)
-  settled =
-    apply_with(List.filled(at, Fate.works) + [each(Fate.refused, :lost, :lands_unconfirmed)])
+  settled = apply_with(
+    List.filled(at, Fate.works) + [each(Fate.refused, :lands_unsynced, :lost, :lands_unconfirmed)]
+  )
   expect settled.outcome == :rolled_back
   expect settled.levels == changes.map(change => change.before)
   expect settled.problems is [:write_failed(file, _)] and file == changes[at].file
