@@ -34,19 +34,16 @@ spec fn is_reading_of(reading: Reading, sample: Sample, max_age: Duration, now: 
   }
 }
 
-// The sensor's file was read, and the reading says what came of that. Its age is judged by that
-// sensor's own `max_age`, at a time after the read.
+// The reading says what came of the latest read of the sensor's file. Its age is judged by that
+// sensor's own `max_age`, at a time after all of the reads, however long the others took.
 pub spec fn was_read_as(sensor: Sensor, reading: Reading) -> Bool {
-  Sensors.read(file: sensor.file) returned _
-    and after Sensors.read(_, file) returned answer {
-      file != sensor.file or match answer {
-        :ok(sample) => any Clock.now() returned now {
-          is_reading_of(reading, sample, sensor.max_age, now)
-        }
-        :failed(reason) => reading == :unreadable(reason)
-        else => reading is :unreadable(_)
-      }
+  last Sensors.read(file: sensor.file) returned answer and match answer {
+    :ok(sample) => after Sensors.read(_, _) returned _ {
+      any Clock.now() returned now { is_reading_of(reading, sample, sensor.max_age, now) }
     }
+    :failed(reason) => reading == :unreadable(reason)
+    else => reading is :unreadable(_)
+  }
 }
 
 // Reads each sensor once, and returns the readings by file.

@@ -102,3 +102,46 @@ test "a read that hangs is given its own sensor's max_age" with Sensors = OneHan
   _ = read_all(grants.fake_folder().readable, [sensor("cpu"), Sensor { file: "hung", max_age: 1m }])
   expect 1m <= Clock.now() - started < 61s
 }
+
+type Seconds = Int where 0 <= it <= 12
+
+// A live probe's file is always this old. A dead one's is this old when the reads begin.
+data Probe { age: Seconds, is_live: Bool, read_time: Seconds? }
+
+type Probes = List<Probe> where it.size <= 4
+
+// Each probe's file is named for its position.
+type SlowProbes { probes: Probes, began: Moment }
+
+fn SlowProbes.last_written(self, at: Int) -> Moment {
+  probe = @probes[at]
+  since = if probe.is_live { Clock.now() } else { @began }
+  since - Duration.from_seconds(probe.age) - 500ms
+}
+
+SlowProbes is Sensors {
+  fn read(self, _root: grants.Readable, file: Str) -> Sensors.read {
+    at = file.to_int() else panic("{file} isn't a probe")
+    sample = Sample { contents: copy "40".bytes, modified: @last_written(at) }
+    if @probes[at].read_time is some(seconds) {
+      if tasks.sleep(Duration.from_seconds(seconds)) is not :woke { return :canceled }
+    }
+
+    :ok(sample)
+  }
+}
+
+test "however slow the reads, a reading is fresh only if it still is at the end" (probes: Probes) {
+  tree = SlowProbes { probes, began: Clock.now() }
+  sensors = List.filled_by(probes.size, at => sensor("{at}"))
+  readings = with Sensors = (copy tree) { read_all(grants.fake_folder().readable, sensors) }
+  for at, probe in probes {
+    is_recent = Clock.now() - tree.last_written(at) <= 10s
+    is_fresh = readings["{at}"] is :fresh(_)
+    if is_fresh { expect is_recent }
+
+    // Nor is a good sensor blamed for the time that one other took.
+    slow_probes = probes.count(other => other.read_time is not none)
+    if is_recent and probe.read_time is none and slow_probes <= 1 { expect is_fresh }
+  }
+}
