@@ -34,8 +34,9 @@
 ## Other rules
 - A reading that's exactly `max_age` old is fresh. One that's dated more than `max_age` in the future
   is stale.
-- Sensors are read in turn, and each is judged as it's read. So a slow read holds up every write,
-  and can leave an earlier fresh reading older than its `max_age` by then.
+- Sensors are read in turn, and judged together before the first write. One whose reading went stale
+  while the others were read is read once more. If those reads are slow too, a good sensor can count
+  as stale.
 - A read that's still waiting after the sensor's `max_age` is given up, and counts as unreadable.
   A file system that blocks the whole thread, as a dead network mount can, still holds up the tick.
 - Temperatures are rounded to a thousandth of a degree. One below absolute zero is garbled, and a

@@ -100,9 +100,9 @@ These hold for any sensors, fans and readings, over any number of ticks, and whi
 writes fail.
 
 **Readings**
-- The report has a reading for each listed sensor, which says what came of reading its file. It's
-  fresh just if the file held a temperature, and was dated within that sensor's own `max_age` of a
-  time that the clock gave after the read.
+- The report has a reading for each listed sensor, which says what came of the latest read of its
+  file. It's fresh just if the file held a temperature, and was dated within that sensor's own
+  `max_age` of a time that the clock gave after all of the tick's reads.
 
 **Duties**
 - If a fan's sensors are all fresh, its target is what its curve gives for the hottest, or its floor
@@ -141,6 +141,7 @@ that a save which has failed doesn't replace the file afterward.
 These are only tested, against a plain model, on a simulated disk that fails, and on real files:
 - parsing a temperature, and telling whether a path is plain
 - that a good sensor file does get read, and a good duty file does get written
+- that one slow sensor doesn't make a good one look stale
 - refusing a link, a pipe or an oversized file, and giving up on a read that hangs
 - telling whether a failed save changed the file, so that a duty isn't in doubt as long as its file
   can be looked up

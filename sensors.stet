@@ -46,7 +46,7 @@ pub spec fn was_read_as(sensor: Sensor, reading: Reading) -> Bool {
   }
 }
 
-// Reads each sensor once, and returns the readings by file.
+// Returns the readings by file, as they stand once all of the reads have ended.
 pub fn read_all(root: grants.Readable, sensors: [Sensor]) -> Map<Text, Reading> {
   proved require has_distinct_sensors(sensors)
 
@@ -54,7 +54,7 @@ pub fn read_all(root: grants.Readable, sensors: [Sensor]) -> Map<Text, Reading> 
   claim every sensor in sensors { result.has(sensor.file) }
   claim every sensor in sensors { was_read_as(sensor, result[sensor.file]) }
   claim every file, _ in result { is_sensor(sensors, file) }
-  claim Sensors.read.calls.size == sensors.size
+  claim Sensors.read.calls.size <= 2 * sensors.size
 
   // A reading is only called fresh if its file was read, and held that temperature.
   claim every file, reading in result {
@@ -65,28 +65,59 @@ pub fn read_all(root: grants.Readable, sensors: [Sensor]) -> Map<Text, Reading> 
     }
   }
 
+  var attempts = List<Attempt>()
+  for at, sensor in sensors {
+    invariant attempts.size == at and every i in 0..at { is_latest(sensors[i], attempts[i]) }
+
+    attempts.push(read_one(root, sensor))
+  }
+
+  // A sample can go stale while a later sensor is read, though its own has written a newer one.
+  first_pass_ended = Clock.now()
+  for at, sensor in sensors {
+    invariant attempts.size == sensors.size
+    invariant every i in 0..sensors.size { is_latest(sensors[i], attempts[i]) }
+
+    if has_expired(attempts[at], sensor.max_age, first_pass_ended) {
+      attempts[at] = read_one(root, sensor)
+    }
+  }
+
+  now = Clock.now()
   var readings = Map<Text, Reading>()
   for at, sensor in sensors {
     invariant every i in 0..at {
-      readings.has(sensors[i].file) and was_read_as(sensors[i], readings[sensors[i].file])
+      readings.get(sensors[i].file) == reading_of(attempts[i], sensors[i].max_age, now)
     }
 
-    invariant every Sensors.read(_, file) returned _ {
-      any i in 0..at { sensors[i].file == file }
-    }
-
-    readings[sensor.file] = read_one(root, sensor)
+    readings[sensor.file] = reading_of(attempts[at], sensor.max_age, now)
   }
 
   readings
 }
 
-fn read_one(root: grants.Readable, sensor: Sensor) -> Reading {
-  claim was_read_as(sensor, result)
+// One read of a sensor's file.
+data Attempt { answer: Sensors.read, ended: Moment }
 
+spec fn is_latest(sensor: Sensor, attempt: Attempt) -> Bool {
+  last Sensors.read(file: sensor.file) returned answer and answer == attempt.answer
+}
+
+fn read_one(root: grants.Readable, sensor: Sensor) -> Attempt {
   // An answer that took longer would be stale anyway, and the fans shouldn't wait for it.
-  match tasks.limit_waits(sensor.max_age, () => Sensors.read(root, sensor.file)) {
-    :ok(sample) => judge(sample, sensor.max_age, Clock.now())
+  answer = tasks.limit_waits(sensor.max_age, () => Sensors.read(root, sensor.file))
+  Attempt { answer, ended: Clock.now() }
+}
+
+// Whether it was fresh when it was read, and isn't any more.
+fn has_expired(attempt: Attempt, max_age: Duration, now: Moment) -> Bool {
+  reading_of(attempt, max_age, attempt.ended) is :fresh(_)
+    and reading_of(attempt, max_age, now) is not :fresh(_)
+}
+
+fn reading_of(attempt: Attempt, max_age: Duration, now: Moment) -> Reading {
+  match attempt.answer {
+    :ok(sample) => judge(sample, max_age, now)
     :failed(reason) => :unreadable(reason)
     :timed_out => :unreadable(:busy)
     :canceled => :unreadable(:canceled)

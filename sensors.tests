@@ -5,7 +5,9 @@ import ./samples { sensor }
 with Fs, Disk, FileInfo, FileControl = FakeDisk.new()
 
 fn read_file(file: Str) -> Reading {
-  with Sensors = (SensorFiles {}) { read_one(grants.fake_folder().readable, sensor(file)) }
+  with Sensors = (SensorFiles {}) {
+    read_all(grants.fake_folder().readable, [sensor(file)])[file]
+  }
 }
 
 test parse_temperature {
@@ -143,5 +145,19 @@ test "however slow the reads, a reading is fresh only if it still is at the end"
     // Nor is a good sensor blamed for the time that one other took.
     slow_probes = probes.count(other => other.read_time is not none)
     if is_recent and probe.read_time is none and slow_probes <= 1 { expect is_fresh }
+  }
+}
+
+test "a file is read again only if its reading went stale during the reads" {
+  probes = [
+    Probe { age: 5, is_live: true, read_time: none },
+    Probe { age: 12, is_live: false, read_time: none },
+    Probe { age: 0, is_live: true, read_time: 8 },
+  ]
+
+  with Sensors = (SlowProbes { probes, began: Clock.now() }) {
+    readings = read_all(grants.fake_folder().readable, [sensor("0"), sensor("1"), sensor("2")])
+    expect readings.values() is [:fresh(_), :stale(_, _), :fresh(_)]
+    expect Sensors.read.calls.map(call => call.args.file) == ["0", "1", "2", "0"]
   }
 }
