@@ -65,6 +65,10 @@ fn look_at_all(root: grants.Readable, files: [Text]) -> List<Sighting> {
 }
 
 fn look(root: grants.Readable, file: Str) -> Sighting {
+  claim before grants.Readable.stat(_, name) { name == file }
+  claim (result is :found(_)) == grants.Readable.stat returned some(_)
+  claim if result is :found(seen) { grants.Readable.stat returned some(seen) }
+
   stat = root.stat(file) catch e { return :failed(e.reason) }
   :found(stat else return :failed(:missing))
 }

@@ -57,4 +57,8 @@ spec fn was_meddled_with() -> Bool {
   }
 }
 
-fn duty_line(duty: Duty) -> Text { "{duty}\n" }
+fn duty_line(duty: Duty) -> Text {
+  claim result.strip_suffix("\n") is some(number) and number.to_int() == duty
+
+  "{duty}\n"
+}
