@@ -17,6 +17,9 @@
 - **Should a sensor that can't be looked up hold back the fans?** A duty file might be that sensor
   under a second name, and the tick can't tell. It writes anyway, since that sensor's fans have to go
   to full speed. So a tree that's wrongly linked can still lose a reading in such a tick.
+- **Should a cancel stop a tick that has begun to write?** It does, and the tick rolls back. But a
+  package only gets 5 s after a cancel or a deadline, so on a slow disk some fans can be left
+  `:not_restored`. Only the caller can allow longer, as README.md says.
 - **What do the files hold, and when is a reading stale?** The spec doesn't say. A sensor file has
   degrees Celsius, a duty file has a whole percentage, and a reading's age is that of its file.
 
@@ -48,8 +51,8 @@
 - A rollback also restores the fan whose write failed, if that write may have taken effect.
 - A write or a restore that reaches its file but can't be synced counts as failed. The report's
   `written` is still the duty that's in the file.
-- A canceled tick rolls back. If the process is killed in a tick, each duty file has its old duty or
-  its new one, and nothing restores them.
+- If the process is killed in a tick, each duty file has its old duty or its new one, and nothing
+  restores them.
 - A curve's temperatures have to rise, but its duties needn't. A step is from 1 to 100.
 - `Controller` refuses a path that's listed twice or isn't plain (such as `./a`, `/a` or `a/../b`), a
   `max_age` that isn't above zero, a fan that watches nothing or an unlisted sensor, and an

@@ -64,6 +64,10 @@ returns a report:
 **Watch the problems.** A tick is all or nothing, so while one duty file can't be written, no fan
 changes, not even to full speed.
 
+**A tick that's canceled, or misses a deadline, has 5 s to roll back.** If your disk may need longer
+to write every fan, keep the tick from being cut short, with
+`tasks.uncanceled(10m, () => controller.tick())`.
+
 ## Testing your controller
 A test that says `with fancurve` gets a fake tree, whose helpers are in fancurve.fakes.
 
@@ -147,7 +151,7 @@ These are only tested, against a plain model, on a simulated disk that fails, an
   can be looked up
 - noticing a cancel or a deadline
 - that looking files up shows which are the same, even while a sensor is being replaced
-- that a rollback's writes get through after a cancel or a deadline
+- that a rollback's writes get through for 5 s after a cancel or a deadline
 - that a power cut leaves each duty file with its old duty or its new one
 - the order and the wording of the problems, and which error `Curve` or `Controller` fails with
 

@@ -78,6 +78,19 @@ test "a fan doesn't jump after a restore that reached its file but couldn't be s
   expect duties() == [50, 50]
 }
 
+test "a rollback has 5 s after a deadline, and a tick that's uncanceled isn't cut short" {
+  var controller = start()
+  with Disk = (SlowDisk { delay: 1m }) {
+    // The deadline comes while the rear fan is being saved.
+    report = tasks.limit_waits(150s, () => tick_at(edit controller, "90"))
+    expect report.problems == [:write_failed("rear", :busy), :not_restored("front", :busy)]
+    expect duties() == [60, 50]
+
+    _ = tasks.limit_waits(150s, () => tasks.uncanceled(10m, () => tick_at(edit controller, "90")))
+    expect duties() == [70, 60]
+  }
+}
+
 table Weather | contents: Str {
   cold        | "0"
   hot         | "100"
