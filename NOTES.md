@@ -3,11 +3,17 @@
 ## Open questions about the spec
 - **What is a fan's duty before the first tick?** Only sensor files may be read, so the package
   can't look. Each fan has an `initial_duty`, which is 100 unless the caller gives another. The
-  first tick steps from it, and a first tick that fails restores it.
+  first tick steps from it, and a first tick that fails restores it. So after a restart, a fan that
+  was at 30 goes to 90 with a step of 10, or to 100 in a tick that's reported as rolled back. Reading
+  each duty file once would prevent that, if the spec allowed it.
 - **Should one broken duty file hold back the other fans?** The spec says all or nothing, so it
   does, even when another fan should go to full speed. No fan changes until the file is mended, and
-  each report says so. Leaving fans at full speed would be safer for the hardware, but is a partial
-  tick.
+  each report says so. The fans that are listed before it are written and restored in each tick.
+  Leaving fans at full speed would be safer for the hardware, but is a partial tick.
+- **How long may one sensor hold up the fans?** A read is given that sensor's `max_age`, and nothing
+  is written until all of the reads have ended. So a sensor with a `max_age` of an hour can keep
+  another's fan from full speed for an hour, if its read hangs. A shorter limit would prevent that,
+  but would call a slow sensor unreadable.
 - **What if a restore fails too?** The spec doesn't say. The other fans are still restored, and the
   report names each fan that wasn't. Looking the file up usually shows which duty it has. If that
   fails as well, the higher of the two counts as its previous duty, and the next one is within a step
@@ -16,7 +22,11 @@
   would settle it, if the spec allowed that.
 - **Should a sensor that can't be looked up hold back the fans?** A duty file might be that sensor
   under a second name, and the tick can't tell. It writes anyway, since that sensor's fans have to go
-  to full speed. So a tree that's wrongly linked can still lose a reading in such a tick.
+  to full speed. So a tree that's wrongly linked can still have a sensor overwritten in such a tick,
+  and if the read then works, the report has no problem. The same goes for a folder that's linked
+  during a tick. A sensor that's a symbolic link to a duty file is reported as unreadable, but that
+  file is written. Holding back would prevent all but the link that's made during a tick, and would
+  let one bad sensor stop every fan.
 - **Should a cancel stop a tick that has begun to write?** It does, and the tick rolls back. But a
   package only gets 5 s after a cancel or a deadline, so on a slow disk some fans can be left
   `:not_restored`. Only the caller can allow longer, as README.md says.
@@ -30,8 +40,8 @@
 3. No fan is ever set below its floor or above 100.
 4. A tick changes all the fans or none. If a write fails, the fans already written get their
    previous duties back, and one that can't is named in the report.
-5. Only sensor files are read, and only duty files are written. A duty file that's also a sensor or
-   another fan, under any name, isn't written.
+5. Only sensor files are read, and only duty files are written. A duty file that's found to be a
+   sensor or another fan, under any name, isn't written.
 6. The report tells the truth about what was read, what was written and what went wrong.
 
 ## Other rules

@@ -45,11 +45,12 @@ fn main() {
 - **Each fan needs a file of its own.** Two paths can lead to one file, through a linked folder or on
   a disk that ignores case. So each tick begins by comparing the files, and if a duty file is also a
   sensor's or another fan's, its write fails with `:link` and the tick rolls back. That misses a link
-  that's made during the tick, and a sensor that can't be looked up at that moment.
+  that's made during the tick, a sensor that can't be looked up at that moment, and a sensor that's
+  itself a symbolic link.
 - **A curve** is straight between its points and level beyond its ends, and rounds up.
 - **`initial_duty`** is what the fan runs at before the first tick, and is 100 if you leave it out.
-  Duty files are never read, so the step limit holds only if this is right and nothing else writes
-  them.
+  Duty files are never read, so the step limit holds only if this is right, even after a restart,
+  and nothing else writes them.
 
 `Curve` and `Controller` fail if what they're given doesn't fit together. `tick` never fails, and
 returns a report:
@@ -134,6 +135,7 @@ writes fail.
   looks files up. No path is listed as both.
 - It doesn't save to a duty file that it couldn't look up as it began, or found to be the same file
   as a sensor or another fan.
+- What it saves is the duty as a whole number, and a newline.
 - `Controller` accepts exactly the sensors and fans that NOTES.md says fit together.
 - The package's own code never panics.
 
