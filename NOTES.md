@@ -1,56 +1,70 @@
 # Notes
 
 ## Open questions about the spec
-- **What is a fan's duty before the first tick?** Only sensor files may be read, so the package
-  can't look. Each fan has an `initial_duty`, which is 100 unless the caller gives another. The
-  first tick steps from it, and a first tick that fails restores it. So after a restart, a fan that
-  was at 30 goes to 90 with a step of 10, or to 100 in a tick that's reported as rolled back. Reading
-  each duty file once would prevent that, if the spec allowed it.
-- **Should one broken duty file hold back the other fans?** The spec says all or nothing, so it
-  does, even when another fan should go to full speed. No fan changes until the file is mended, and
-  each report says so. The fans that are listed before it are written and restored in each tick.
-  Leaving fans at full speed would be safer for the hardware, but is a partial tick.
-- **How long may one sensor hold up the fans?** A read is given that sensor's `max_age`, and nothing
-  is written until all of the reads have ended. So a sensor with a `max_age` of an hour can keep
-  another's fan from full speed for an hour, if its read hangs. A shorter limit would prevent that,
-  but would call a slow sensor unreadable.
-- **What if a restore fails too?** The spec doesn't say. The other fans are still restored, and the
-  report names each fan that wasn't. Looking the file up usually shows which duty it has. If that
-  fails as well, the higher of the two counts as its previous duty, and the next one is within a step
-  of both. If they're more than two steps apart, which takes a jump to full speed, the fan steps down
-  from 100. So a fan that was really at 50 can go to 90, which breaks its step. Reading the duty file
-  would settle it, if the spec allowed that.
-- **Should a sensor that can't be looked up hold back the fans?** A duty file might be that sensor
-  under a second name, and the tick can't tell. It writes anyway, since that sensor's fans have to go
-  to full speed. So a tree that's wrongly linked can still have a sensor overwritten in such a tick,
-  and if the read then works, the report has no problem. The same goes for a folder that's linked
-  during a tick. A sensor that's a symbolic link to a duty file is reported as unreadable, but that
-  file is written. Holding back would prevent all but the link that's made during a tick, and would
-  let one bad sensor stop every fan.
-- **Should a cancel stop a tick that has begun to write?** It does, and the tick rolls back. But a
-  package only gets 5 s after a cancel or a deadline, so on a slow disk some fans can be left
-  `:not_restored`. Only the caller can allow longer, as README.md says.
-- **What do the files hold, and when is a reading stale?** The spec doesn't say. A sensor file has
-  degrees Celsius, a duty file has a whole percentage, and a reading's age is that of its file.
+There are none.
 
 ## Rules that must always hold
-1. A fan that watches a stale or unreadable sensor goes to full speed at once.
-2. Otherwise a fan moves toward what its curve gives for the hottest sensor that it watches, and
-   never by more than its step in one tick.
+1. In a tick that applies, a fan with a stale or unreadable sensor in any zone goes to full speed.
+2. Otherwise a fan moves toward the highest duty that any of its zones asks for, unless its delay
+   keeps it from slowing, and never by more than its step in one tick.
 3. No fan is ever set below its floor or above 100.
 4. A tick changes all the fans or none. If a write fails, the fans already written get their
    previous duties back, and one that can't is named in the report.
 5. Only sensor files are read, and only duty files are written. A duty file that's found to be a
    sensor or another fan, under any name, isn't written.
 6. The report tells the truth about what was read, what was written and what went wrong.
+7. Margins and delays never cost cooling. From the same duty and readings, a fan gets at least the
+   duty that it would get without them.
 
 ## Other rules
+### Zones, margins and delays
+- A zone is some sensors, a curve and a margin. A fan's own are its zone 0, and its further zones are
+  numbered from 1. A sensor may be in several zones, and is read no more often for that.
+- Each zone of each fan keeps a held temperature, which starts as its hottest reading. It rises to
+  any hottest reading that's above it. If that's more than the margin below it, it falls to the
+  reading plus the margin. Otherwise it stays.
+- A zone asks for the higher of its curve's duties at the held temperature and at the hottest reading.
+- A zone with a bad sensor forgets its held temperature, and starts afresh once all its sensors are
+  good. The fan's other zones go on following their readings.
+- A fan counts the ticks in a row in which its target is below the duty that it began the tick with.
+  With a delay of N, it keeps its duty in the first N of those, and steps down in each later one. Any
+  other tick resets the count.
+- Speeding up is never delayed, and nor is a fan whose duty is in doubt. Such a tick still counts if
+  the target is below the higher of the duties that the fan may have.
+- A tick that doesn't apply, even one that's partly applied, leaves every held temperature and every
+  count as it was. Its report gives the target, the reason and the delay that it aimed for.
+- The report names what set each target. That's the first bad sensor, by zone and then in the zone's
+  order. Otherwise it's the zone that asks for most, with its hottest sensor and its held temperature,
+  or the floor if that's above what every zone asks for. Ties go to the lowest zone, and to the sensor
+  that it lists first.
+
+### Starting and failing
+- Duty files are never read. The first tick steps from each `initial_duty`, and restores it if it
+  fails. So with the default of 100, a fan that was at 30 before a restart goes to 90 with a step of
+  10, or to 100 in a tick that's reported as rolled back.
+- One broken duty file holds back every fan, even from full speed. The fans that are listed before it
+  are written and restored in each tick.
+- If a restore fails, the other fans are still restored. If looking its file up doesn't show which
+  duty it has, the duty is in doubt. The higher of the two then counts as its previous duty, and the
+  next one is within a step of both. If they're more than two steps apart, which takes a jump to full
+  speed, the fan steps down from 100, so one that was really at 50 can go to 90.
+- A cancel or a deadline stops a tick that has begun to write. It has 5 s to roll back, so on a slow
+  disk some fans can be left `:not_restored`.
+- A sensor that can't be looked up holds back no fan, though a duty file might be that sensor under a
+  second name. So in a tree that's wrongly linked, or linked during a tick, a sensor can be
+  overwritten with no problem reported. A sensor that's a symbolic link to a duty file is reported as
+  unreadable, but that file is written.
+
+### Files and setting up
+- A sensor file has degrees Celsius, a duty file has a whole percentage, and a reading's age is that
+  of its file.
 - A reading that's exactly `max_age` old is fresh. One that's dated more than `max_age` in the future
   is stale.
 - Sensors are read in turn, and judged together before the first write. One whose reading went stale
   while the others were read is read once more. If those reads are slow too, a good sensor can count
   as stale.
 - A read that's still waiting after the sensor's `max_age` is given up, and counts as unreadable.
+  Nothing is written until all of the reads have ended, so those waits add up and hold up every fan.
   A file system that blocks the whole thread, as a dead network mount can, still holds up the tick.
 - Temperatures are rounded to a thousandth of a degree. One below absolute zero is garbled, and a
   sensor file of more than 4,096 bytes is unreadable.
@@ -63,9 +77,11 @@
   `written` is still the duty that's in the file.
 - If the process is killed in a tick, each duty file has its old duty or its new one, and nothing
   restores them.
-- A curve's temperatures have to rise, but its duties needn't. A step is from 1 to 100.
+- A curve's temperatures have to rise, but its duties needn't. A step is from 1 to 100. A margin
+  is in degrees, to a thousandth, and a delay is in whole ticks. Both are 0 by default, and neither
+  can be negative.
 - `Controller` refuses a path that's listed twice or isn't plain (such as `./a`, `/a` or `a/../b`), a
-  `max_age` that isn't above zero, a fan that watches nothing or an unlisted sensor, and an
+  `max_age` that isn't above zero, a zone that watches nothing or an unlisted sensor, and an
   `initial_duty` below the floor.
 - Two names are one file if they have the same device and inode, so a hard link counts too. Two
   sensors may be one file.
