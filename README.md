@@ -65,6 +65,11 @@ returns a report:
 **Watch the problems.** A tick is all or nothing, so while one duty file can't be written, no fan
 changes, not even to full speed.
 
+**The waits for hung reads add up.** Sensors are read in turn, each read is given its sensor's
+`max_age`, and no fan is written until all of them have ended. So three hung sensors with a `max_age`
+of a minute keep every fan waiting for three minutes, even one that should go to full speed. A
+reading that went stale meanwhile is read again, and that read can hang too. Keep each `max_age` short.
+
 **A tick that's canceled, or misses a deadline, has 5 s to roll back.** If your disk may need longer
 to write every fan, keep the tick from being cut short, with
 `tasks.uncanceled(10m, () => controller.tick())`.

@@ -87,7 +87,7 @@ type OneHangs {}
 
 OneHangs is Sensors {
   fn read(self, _root: grants.Readable, file: Str) -> Sensors.read {
-    if file == "hung" and tasks.sleep(1h) is not :woke { return :canceled }
+    if file.starts_with("hung") and tasks.sleep(1h) is not :woke { return :canceled }
     :ok(Sample { contents: copy "40".bytes, modified: Clock.now() })
   }
 }
@@ -103,6 +103,12 @@ test "a read that hangs is given its own sensor's max_age" with Sensors = OneHan
   started = Clock.now()
   _ = read_all(grants.fake_folder().readable, [sensor("cpu"), Sensor { file: "hung", max_age: 1m }])
   expect 1m <= Clock.now() - started < 61s
+}
+
+test "the waits for hung reads add up" with Sensors = OneHangs {} {
+  started = Clock.now()
+  _ = read_all(grants.fake_folder().readable, List.filled_by(3, at => sensor("hung{at}")))
+  expect 30s <= Clock.now() - started < 31s
 }
 
 type Seconds = Int where 0 <= it <= 12
