@@ -19,6 +19,7 @@ import ./ticks { levels_fit, run_tick }
 
 pub type Sensor = layouts.Sensor
 pub type Fan = layouts.Fan
+pub type Zone = layouts.Zone
 pub type Step = layouts.Step
 pub type LayoutError = layouts.LayoutError
 

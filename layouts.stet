@@ -10,6 +10,13 @@ pub data Sensor {
   max_age: Duration,  // The reading is stale once the file is older than this.
 }
 
+// Some sensors, and the curve that the hottest of them is judged by.
+pub data Zone {
+  watches: List<Text>,  // the files of its sensors
+  curve: Curve,
+}
+
+// Its own `watches` and `curve` are its zone 0.
 pub data Fan {
   file: Text,
   watches: List<Text>,  // the files of its sensors
@@ -18,6 +25,20 @@ pub data Fan {
   step: Step,
   // The duty before the first tick. It has to be given, since duty files are never read.
   initial_duty: Duty = full_speed,
+  extra_zones: List<Zone> = [],  // numbered from 1
+}
+
+// Returns all of the fan's zones, with each at its number.
+pub fn Fan.zones(self) -> List<Zone> {
+  claim result.size == 1 + @extra_zones.size
+  claim result[0].watches == @watches and identical(result[0].curve, @curve)
+  claim every at, zone in @extra_zones { identical(result[at + 1], zone) }
+
+  [Zone { watches: @watches, curve: @curve }] + @extra_zones
+}
+
+pub spec fn has_no_empty_zone(fan: Fan) -> Bool {
+  every zone in fan.zones() { zone.watches.size > 0 }
 }
 
 // Sensors and fans that are known to fit together.
@@ -27,7 +48,7 @@ pub type Layout { pub readonly sensors: List<Sensor>, pub readonly fans: List<Fa
     every j in 0..i { @fans[j].file != fan.file }
   }
   claim every fan in @fans { not is_sensor(@sensors, fan.file) }
-  claim every fan in @fans { fan.watches.size > 0 and fan.floor <= fan.initial_duty }
+  claim every fan in @fans { has_no_empty_zone(fan) and fan.floor <= fan.initial_duty }
 
 // Each case holds the file of the sensor or the fan that's at fault.
 pub type LayoutError =
@@ -44,7 +65,7 @@ pub LayoutError is Shown {
       :bad_path(file) => "\"{file}\" isn't a plain path below the root, such as rack1/inlet"
       :listed_twice(file) => "{file} is listed twice among the sensors and fans"
       :no_max_age(file) => "the sensor {file} needs a max_age above zero"
-      :watches_nothing(file) => "the fan {file} watches no sensor"
+      :watches_nothing(file) => "the fan {file} has a zone that watches no sensor"
       :unknown_sensor(file) => "a fan watches {file}, which isn't one of the sensors"
       :starts_below_floor(file) => "the fan {file} has an initial_duty below its floor"
     }
@@ -69,9 +90,11 @@ pub fn Layout.new(sensors: [Sensor], fans: [Fan]) -> Layout fails LayoutError {
       fail :listed_twice(fan.file)
     }
 
-    if fan.watches.is_empty() { fail :watches_nothing(fan.file) }
-    for file in fan.watches {
-      if not is_sensor(sensors, file) { fail :unknown_sensor(file) }
+    for zone in fan.zones() {
+      if zone.watches.is_empty() { fail :watches_nothing(fan.file) }
+      for file in zone.watches {
+        if not is_sensor(sensors, file) { fail :unknown_sensor(file) }
+      }
     }
 
     if fan.initial_duty < fan.floor { fail :starts_below_floor(fan.file) }
@@ -87,8 +110,10 @@ pub spec fn fit_together(sensors: [Sensor], fans: [Fan]) -> Bool {
       is_plain_path(fan.file)
         and not is_sensor(sensors, fan.file)
         and (every other in 0..at { fans[other].file != fan.file })
-        and fan.watches.size > 0
-        and (every file in fan.watches { is_sensor(sensors, file) })
+        and has_no_empty_zone(fan)
+        and (every zone in fan.zones() {
+          every file in zone.watches { is_sensor(sensors, file) }
+        })
         and fan.floor <= fan.initial_duty
     }
 }

@@ -1,7 +1,8 @@
 // Decides what duty a fan gets in one tick.
-import ./curves { Celsius, Duty, full_speed }
-import ./layouts { Fan }
+import ./curves { Duty, full_speed }
+import ./layouts { Fan, has_no_empty_zone }
 import ./sensors { Reading }
+import ./zones { demand_of, has_bad_sensor }
 
 // What a duty file holds, as far as we know. The two ends differ only after a write that may or may
 // not have taken effect.
@@ -16,28 +17,24 @@ pub fn Level.known(self) -> Duty? {
 // `duty` is what to write in this tick, on the way to `target`.
 pub data Plan { target: Duty, duty: Duty }
 
-// Whether a sensor that the fan watches is stale or unreadable.
+// Whether a sensor in any of the fan's zones is stale or unreadable.
 pub spec fn is_blind(fan: Fan, readings: Map<Text, Reading>) -> Bool {
-  any file in fan.watches { readings.get(file) is not some(:fresh(_)) }
-}
-
-pub spec fn is_hottest(temperature: Celsius, fan: Fan, readings: Map<Text, Reading>) -> Bool {
-  (any file in fan.watches { readings.get(file) == :fresh(temperature) })
-    and every file in fan.watches {
-      readings.get(file) is some(:fresh(other)) and other <= temperature
-    }
+  any zone in fan.zones() { has_bad_sensor(zone, readings) }
 }
 
 pub fn plan(fan: Fan, level: Level, readings: Map<Text, Reading>) -> Plan {
-  proved require fan.watches.size > 0, fan.floor <= level.low
+  proved require has_no_empty_zone(fan), fan.floor <= level.low
 
   claim fan.floor <= result.duty and fan.floor <= result.target
   claim if is_blind(fan, readings) { result.target == 100 and result.duty == 100 }
 
-  claim every temperature: Celsius {
-    if is_hottest(temperature, fan, readings) {
-      result.target == max(fan.floor, fan.curve.duty_at(temperature))
-    }
+  // The target is enough for every zone, and no more than one of them or the floor needs.
+  claim every zone in fan.zones() {
+    if demand_of(zone, readings) is :asks(request) { result.target >= request.duty }
+  }
+
+  claim is_blind(fan, readings) or result.target == fan.floor or any zone in fan.zones() {
+    demand_of(zone, readings) is :asks(request) and result.target == request.duty
   }
 
   // It goes all the way to the target, or else a whole step toward it.
@@ -55,26 +52,13 @@ pub fn plan(fan: Fan, level: Level, readings: Map<Text, Reading>) -> Plan {
   // A fan that's too slow for its temperature is never slowed further.
   claim result.duty >= min(result.target, level.low)
 
-  temperature = hottest(fan, readings) else return Plan { target: full_speed, duty: full_speed }
-  target = max(fan.floor, fan.curve.duty_at(temperature))
-  Plan { target, duty: max(min(target, level.low + fan.step), level.high - fan.step) }
-}
+  var target = fan.floor
+  for zone in fan.zones() {
+    :asks(request) = demand_of(zone, readings)
+      else return Plan { target: full_speed, duty: full_speed }
 
-// Returns none unless all of the fan's sensors are fresh, since any other could be the hottest.
-fn hottest(fan: Fan, readings: Map<Text, Reading>) -> Celsius? {
-  proved require fan.watches.size > 0
-
-  claim (result is none) == is_blind(fan, readings)
-  claim if result is some(temperature) { is_hottest(temperature, fan, readings) }
-
-  var highest = try fresh_temperature(readings, fan.watches[0])
-  for file in fan.watches {
-    highest = max(highest, try fresh_temperature(readings, file))
+    target = max(target, request.duty)
   }
 
-  highest
-}
-
-fn fresh_temperature(readings: Map<Text, Reading>, file: Str) -> Celsius? {
-  if readings.get(file) is some(:fresh(temperature)) { temperature } else { none }
+  Plan { target, duty: max(min(target, level.low + fan.step), level.high - fan.step) }
 }

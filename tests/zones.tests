@@ -1,0 +1,77 @@
+// Zones, margins and delays, as an importer sees them.
+import fancurve { Celsius, Controller, Curve, Fan, Report, Sensor, Zone }
+
+with fancurve
+
+const one_zone: Fan = Fan {
+  file: "fan",
+  watches: ["cpu"],
+  curve: Curve([(30, 20), (50, 40), (70, 100)]),
+  floor: 25,
+  step: 100,
+  initial_duty: 70,
+}
+
+const inlet_zone: Zone = Zone { watches: ["inlet"], curve: Curve([(20, 20), (40, 100)]) }
+const two_zones: Fan = Fan { ..one_zone, extra_zones: [inlet_zone] }
+
+fn start(fan: Fan) -> Controller {
+  fancurve.set_duty(fan.file, fan.initial_duty)
+  sensors = ["cpu", "inlet"].map(file => Sensor { file, max_age: 10s })
+  Controller(fancurve.fake_root(), sensors, [fan])
+}
+
+// A sensor that's given none is garbled.
+fn tick(edit controller: Controller, cpu: Celsius?, inlet: Celsius? = 20) -> Report {
+  for (file, reading) in [("cpu", cpu), ("inlet", inlet)] {
+    match reading {
+      some(temperature) => fancurve.set_temperature(file, temperature)
+      none => fancurve.set_contents(file, "ERR\n")
+    }
+  }
+
+  controller.tick()
+}
+
+fn duty() -> Int {
+  fancurve.duty_of("fan") else panic("the fan's file holds no duty")
+}
+
+test "the zone that asks for most sets the target, unless the floor is higher" {
+  var controller = start(two_zones)
+  ticks: List<(Celsius, Celsius, Int)> = [
+    (45, 20, 35),
+    (45, 35, 80),
+    (50, 25, 40),
+    (30, 20, 25),
+    (35, 20, 25),
+  ]
+
+  for (cpu, inlet, expected) in ticks {
+    _ = tick(edit controller, cpu, inlet)
+    expect duty() == expected
+  }
+}
+
+test "a bad sensor in a further zone means full speed at once" {
+  var controller = start(Fan { ..two_zones, step: 1 })
+  _ = tick(edit controller, 30, none)
+  expect duty() == 100
+}
+
+fn with_zone_watching(watches: List<Text>) -> Fan {
+  Fan { ..one_zone, extra_zones: [Zone { ..inlet_zone, watches }] }
+}
+
+test "a zone has to watch some of the listed sensors" {
+  expect start(with_zone_watching([])) fails :watches_nothing("fan")
+  expect start(with_zone_watching(["gpu"])) fails :unknown_sensor("gpu")
+  expect start(with_zone_watching(["inlet", "fan"])) fails :unknown_sensor("fan")
+}
+
+test "a sensor may be in several zones, and is read no more often for that" {
+  var controller = start(with_zone_watching(["cpu"]))
+  _ = tick(edit controller, 35)
+  expect duty() == 80
+  expect Fs.read.calls.size == 2
+}
