@@ -31,6 +31,8 @@ pub type Duty = curves.Duty
 
 pub type Report = reports.Report
 pub type FanReport = reports.FanReport
+pub type Reason = reports.Reason
+pub type Cause = reports.Cause
 pub type Outcome = reports.Outcome
 pub type Problem = reports.Problem
 pub type Reading = sensors.Reading

@@ -20,12 +20,14 @@ test "a tick reports its readings, targets and written duties" {
   var controller = start()
   Fs.write_file("cpu", "44.5\n")
   Fs.write_file("gpu", "83\n")
+  by_cpu = Reason { set_by: :zone(0, "cpu", 44.5) }
+  by_gpu = Reason { set_by: :zone(0, "gpu", 83) }
   expect controller.tick() == Report {
     outcome: :applied,
     readings: Map.of_pairs([("cpu", :fresh(44.5)), ("gpu", :fresh(83)), ("room", :fresh(50))]),
     fans: [
-      FanReport { file: "front", target: 45, written: 45 },
-      FanReport { file: "rear", target: 83, written: 60 },
+      FanReport { file: "front", target: 45, written: 45, reason: by_cpu },
+      FanReport { file: "rear", target: 83, written: 60, reason: by_gpu },
     ],
     problems: [],
   }

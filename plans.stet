@@ -1,8 +1,9 @@
 // Decides what duty a fan gets in one tick.
 import ./curves { Duty, full_speed }
 import ./layouts { Fan, has_no_empty_zone }
+import ./reports { Cause, Reason }
 import ./sensors { Reading }
-import ./zones { demand_of, has_bad_sensor }
+import ./zones { Demand, demand_of, has_bad_sensor }
 
 // What a duty file holds, as far as we know. The two ends differ only after a write that may or may
 // not have taken effect.
@@ -15,7 +16,7 @@ pub fn Level.known(self) -> Duty? {
 }
 
 // `duty` is what to write in this tick, on the way to `target`.
-pub data Plan { target: Duty, duty: Duty }
+pub data Plan { target: Duty, duty: Duty, reason: Reason }
 
 // Whether a sensor in any of the fan's zones is stale or unreadable.
 pub spec fn is_blind(fan: Fan, readings: Map<Text, Reading>) -> Bool {
@@ -52,13 +53,29 @@ pub fn plan(fan: Fan, level: Level, readings: Map<Text, Reading>) -> Plan {
   // A fan that's too slow for its temperature is never slowed further.
   claim result.duty >= min(result.target, level.low)
 
-  var target = fan.floor
-  for zone in fan.zones() {
-    :asks(request) = demand_of(zone, readings)
-      else return Plan { target: full_speed, duty: full_speed }
-
-    target = max(target, request.duty)
+  demands = fan.zones().map(zone => demand_of(zone, readings))
+  (target, set_by) = choose_target(demands, fan.floor)
+  duty = if set_by is :bad_sensor(_) {
+    full_speed
+  } else {
+    max(min(target, level.low + fan.step), level.high - fan.step)
   }
 
-  Plan { target, duty: max(min(target, level.low + fan.step), level.high - fan.step) }
+  Plan { target, duty, reason: Reason { set_by } }
+}
+
+// A zone wins a tie with the floor, or with a later zone.
+fn choose_target(demands: [Demand], floor: Duty) -> (Duty, Cause) {
+  var target = floor, set_by = Cause.floor
+  for number, demand in demands {
+    match demand {
+      :blind(file) => return (full_speed, :bad_sensor(file))
+      :asks(request) => if request.duty > target or (request.duty == target and set_by is :floor) {
+        target = request.duty
+        set_by = :zone(number, request.hottest_sensor, request.held)
+      }
+    }
+  }
+
+  (target, set_by)
 }

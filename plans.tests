@@ -1,37 +1,63 @@
+import ./layouts { Zone }
 import ./samples { fan }
 
 // The fan has a floor of 20 and a step of 10, and its curve gives one percent for each degree.
-fn plan_for(level: Level, cpu: Reading, gpu: Reading) -> Plan {
+// Returns its target and its duty.
+fn plan_for(level: Level, cpu: Reading, gpu: Reading) -> (Duty, Duty) {
   readings = Map<Text, Reading>.of_pairs([("cpu", cpu), ("gpu", gpu), ("unwatched", :garbled)])
-  plan(fan("fan", ["cpu", "gpu"]), level, readings)
+  planned = plan(fan("fan", ["cpu", "gpu"]), level, readings)
+  (planned.target, planned.duty)
 }
 
 test "the hottest watched sensor sets the target" {
-  expect plan_for(Level.exactly(50), :fresh(55), :fresh(30)) == Plan { target: 55, duty: 55 }
-  expect plan_for(Level.exactly(50), :fresh(30), :fresh(45)) == Plan { target: 45, duty: 45 }
-  expect plan_for(Level.exactly(50), :fresh(50), :fresh(50)) == Plan { target: 50, duty: 50 }
+  expect plan_for(Level.exactly(50), :fresh(55), :fresh(30)) == (55, 55)
+  expect plan_for(Level.exactly(50), :fresh(30), :fresh(45)) == (45, 45)
+  expect plan_for(Level.exactly(50), :fresh(50), :fresh(50)) == (50, 50)
 }
 
 test "a distant target is approached one step at a time, even if it's full speed" {
-  expect plan_for(Level.exactly(50), :fresh(120), :fresh(0)) == Plan { target: 100, duty: 60 }
-  expect plan_for(Level.exactly(50), :fresh(25), :fresh(0)) == Plan { target: 25, duty: 40 }
+  expect plan_for(Level.exactly(50), :fresh(120), :fresh(0)) == (100, 60)
+  expect plan_for(Level.exactly(50), :fresh(25), :fresh(0)) == (25, 40)
 }
 
 test "a cold fan stops slowing at its floor" {
-  expect plan_for(Level.exactly(24), :fresh(-5), :fresh(3)) == Plan { target: 20, duty: 20 }
+  expect plan_for(Level.exactly(24), :fresh(-5), :fresh(3)) == (20, 20)
 }
 
 test "one bad sensor means full speed at once" {
   bad: Reading = each(:stale(20, 1m), :garbled, :unreadable(:missing))
-  expect plan_for(Level.exactly(20), :fresh(20), bad) == Plan { target: 100, duty: 100 }
-  expect plan_for(Level.exactly(20), bad, :fresh(20)) == Plan { target: 100, duty: 100 }
+  expect plan_for(Level.exactly(20), :fresh(20), bad) == (100, 100)
+  expect plan_for(Level.exactly(20), bad, :fresh(20)) == (100, 100)
 }
 
 test "a fan that may be at either of two duties stays within a step of both" {
-  expect plan_for(Level { low: 50, high: 56 }, :fresh(90), :fresh(0)).duty == 60
-  expect plan_for(Level { low: 50, high: 56 }, :fresh(20), :fresh(0)).duty == 46
+  expect plan_for(Level { low: 50, high: 56 }, :fresh(90), :fresh(0)).1 == 60
+  expect plan_for(Level { low: 50, high: 56 }, :fresh(20), :fresh(0)).1 == 46
 }
 
 test "a fan that may be at full speed steps down from there" {
-  expect plan_for(Level { low: 30, high: 100 }, :fresh(30), :fresh(0)).duty == 90
+  expect plan_for(Level { low: 30, high: 100 }, :fresh(30), :fresh(0)).1 == 90
+}
+
+// Zone 0 watches b and then a, zone 1 watches d and then c, and zone 2 watches e. The floor is 20.
+fn cause_of(a: Reading, b: Reading, c: Reading, d: Reading, e: Reading) -> Cause {
+  first = fan("fan", ["b", "a"])
+  extra_zones = [
+    Zone { watches: ["d", "c"], curve: first.curve },
+    Zone { watches: ["e"], curve: first.curve },
+  ]
+
+  readings = Map<Text, Reading>.of_pairs([("a", a), ("b", b), ("c", c), ("d", d), ("e", e)])
+  plan(Fan { ..first, extra_zones }, Level.exactly(50), readings).reason.set_by
+}
+
+test cause_of {
+  :fresh(50), :fresh(50), :fresh(50), :fresh(50), :fresh(50) => :zone(0, "b", 50)
+  :fresh(51), :fresh(50), :fresh(50), :fresh(50), :fresh(50) => :zone(0, "a", 51)
+  :fresh(30), :fresh(30), :fresh(50), :fresh(50), :fresh(50) => :zone(1, "d", 50)
+  :fresh(10), :fresh(10), :fresh(10), :fresh(10), :fresh(20) => :zone(2, "e", 20)
+  :fresh(19), :fresh(19), :fresh(19), :fresh(19), :fresh(19) => :floor
+  :garbled, :garbled, :garbled, :garbled, :garbled           => :bad_sensor("b")
+  :garbled, :fresh(50), :garbled, :garbled, :garbled         => :bad_sensor("a")
+  :fresh(100), :fresh(50), :garbled, :stale(9, 1m), :garbled => :bad_sensor("d")
 }

@@ -1,6 +1,6 @@
 // What a tick tells its caller.
 import system { FsError }
-import ./curves { Duty }
+import ./curves { Celsius, Duty }
 import ./sensors { Reading }
 
 pub data Report {
@@ -16,6 +16,33 @@ pub data FanReport {
   // What its file is left with, which after a rollback is the previous duty. It's none if a failed
   // write has left that in doubt.
   written: Duty?,
+  reason: Reason,
+}
+
+// Why a tick aimed for the duty that it did, whether or not it applied.
+pub data Reason { set_by: Cause }
+
+// What set a fan's target.
+pub type Cause =
+  | bad_sensor(Text)
+  | zone(Size, Text, Celsius)  // its number, its hottest sensor and its held temperature
+  | floor
+
+pub Reason is Shown {
+  fn text(self) -> Text { "the target was set by {@set_by}" }
+}
+
+pub Cause is Shown {
+  fn text(self) -> Text {
+    match self {
+      :bad_sensor(file) => "the bad sensor {file}"
+      :zone(number, file, held) => {
+        degrees = held.text().without_trailing_zeros()
+        "zone {number}, held at {degrees} degrees, whose hottest sensor is {file}"
+      }
+      :floor => "the floor"
+    }
+  }
 }
 
 pub type Outcome =

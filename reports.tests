@@ -8,3 +8,14 @@ test words {
   :write_failed("rear", :denied) => "the fan rear can't be written: access is denied"
   :not_restored("rear", :denied) => "the fan rear may not be at its previous duty: access is denied"
 }
+
+fn sentence(set_by: Cause) -> Text { "{Reason { set_by }}" }
+
+test "a reason prints as a sentence" {
+  expect sentence(:floor) == "the target was set by the floor"
+  expect sentence(:bad_sensor("inlet")) == "the target was set by the bad sensor inlet"
+  expect sentence(:zone(1, "inlet", 30))
+    == "the target was set by zone 1, held at 30 degrees, whose hottest sensor is inlet"
+  expect sentence(:zone(0, "cpu", -0.25))
+    == "the target was set by zone 0, held at -0.25 degrees, whose hottest sensor is cpu"
+}

@@ -73,6 +73,7 @@ pub fn run_tick(root: grants.Writable, layout: Layout, edit levels: List<Level>)
     planned = plan(fan, (old levels)[at], result.readings)
     result.fans[at].file == fan.file
       and result.fans[at].target == planned.target
+      and result.fans[at].reason == planned.reason
       and if result.outcome is :applied {
         was_left_at(fan.file, planned.duty)
           and result.fans[at].written == planned.duty
@@ -152,6 +153,7 @@ pub fn run_tick(root: grants.Writable, layout: Layout, edit levels: List<Level>)
       file: fans[at].file,
       target: plans[at].target,
       written: levels[at].known(),
+      reason: plans[at].reason,
     }),
     problems: sensor_problems(readings) + settled.problems,
   }

@@ -7,7 +7,7 @@ pub type Demand =
   | blind(Text)  // the first of its sensors that's stale or unreadable
   | asks(Request)
 
-pub data Request { duty: Duty, hottest_sensor: Text }
+pub data Request { duty: Duty, hottest_sensor: Text, held: Celsius }
 
 pub spec fn has_bad_sensor(zone: Zone, readings: Map<Text, Reading>) -> Bool {
   any file in zone.watches { readings.get(file) is not some(:fresh(_)) }
@@ -41,7 +41,7 @@ pub fn demand_of(zone: Zone, readings: Map<Text, Reading>) -> Demand {
     }
   }
 
-  :asks(Request { duty: zone.curve.duty_at(hottest), hottest_sensor })
+  :asks(Request { duty: zone.curve.duty_at(hottest), hottest_sensor, held: hottest })
 }
 
 fn fresh_temperature(readings: Map<Text, Reading>, file: Str) -> Celsius? {

@@ -1,5 +1,5 @@
 // Zones, margins and delays, as an importer sees them.
-import fancurve { Celsius, Controller, Curve, Fan, Report, Sensor, Zone }
+import fancurve { Cause, Celsius, Controller, Curve, Fan, Report, Sensor, Zone }
 
 with fancurve
 
@@ -39,16 +39,16 @@ fn duty() -> Int {
 
 test "the zone that asks for most sets the target, unless the floor is higher" {
   var controller = start(two_zones)
-  ticks: List<(Celsius, Celsius, Int)> = [
-    (45, 20, 35),
-    (45, 35, 80),
-    (50, 25, 40),
-    (30, 20, 25),
-    (35, 20, 25),
+  ticks: List<(Celsius, Celsius, Int, Cause)> = [
+    (45, 20, 35, :zone(0, "cpu", 45)),
+    (45, 35, 80, :zone(1, "inlet", 35)),
+    (50, 25, 40, :zone(0, "cpu", 50)),
+    (30, 20, 25, :floor),
+    (35, 20, 25, :zone(0, "cpu", 35)),
   ]
 
-  for (cpu, inlet, expected) in ticks {
-    _ = tick(edit controller, cpu, inlet)
+  for (cpu, inlet, expected, cause) in ticks {
+    expect tick(edit controller, cpu, inlet).fans[0].reason.set_by == cause
     expect duty() == expected
   }
 }
