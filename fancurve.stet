@@ -12,15 +12,16 @@ import ./aliases { find_refusals }
 import ./curves
 import ./duties { Duties, DutyFiles }
 import ./layouts { Layout, fit_together, is_sensor }
-import ./plans { Level }
+import ./plans { History, Level }
 import ./reports
 import ./sensors { SensorFiles, Sensors }
-import ./ticks { levels_fit, run_tick }
+import ./ticks { histories_fit, levels_fit, run_tick }
 
 pub type Sensor = layouts.Sensor
 pub type Fan = layouts.Fan
 pub type Zone = layouts.Zone
 pub type Step = layouts.Step
+pub type Margin = layouts.Margin
 pub type LayoutError = layouts.LayoutError
 
 pub type Curve = curves.Curve
@@ -38,8 +39,13 @@ pub type Problem = reports.Problem
 pub type Reading = sensors.Reading
 
 // Duty files are never read, so `levels` remembers what each fan's file holds.
-pub unique type Controller { root: grants.Writable, layout: Layout, levels: List<Level> }
-  claim levels_fit(@layout.fans, @levels)
+pub unique type Controller {
+  root: grants.Writable,
+  layout: Layout,
+  levels: List<Level>,
+  histories: List<History>,
+}
+  claim levels_fit(@layout.fans, @levels) and histories_fit(@layout.fans, @histories)
 
 // Checks that the sensors and fans fit together. It doesn't touch any file.
 pub fn Controller.new(take root: grants.Writable, sensors: [Sensor], fans: [Fan]) -> Controller
@@ -53,22 +59,31 @@ pub fn Controller.new(take root: grants.Writable, sensors: [Sensor], fans: [Fan]
     every at, fan in fans { result.levels[at] == Level.exactly(fan.initial_duty) }
   }
 
+  claim if succeeds {
+    every history in result.histories {
+      every held in history.held { held is none }
+    }
+  }
+
   layout = Layout(sensors, fans)
   levels = layout.fans.map(fan => Level.exactly(fan.initial_duty))
-  Controller { root, layout, levels }
+  histories = layout.fans.map(fan => History(fan))
+  Controller { root, layout, levels, histories }
 }
 
 // Reads every sensor, and moves every fan toward its target. It never fails, so that a control loop
 // keeps going. Whatever went wrong is in the report.
 pub fn Controller.tick(edit self) -> Report uses Clock, files, tasks {
-  // It's one call of `run_tick`, on the duties that the last one left, and its report is passed on.
+  // It's one call of `run_tick`, on the state that the last one left, and its report is passed on.
   claim run_tick.calls.size == 1
-  claim before run_tick(_, layout, levels) {
-    identical(layout, (old self).layout) and levels == (old self).levels
+  claim before run_tick(_, layout, levels, histories) {
+    identical(layout, (old self).layout)
+      and levels == (old self).levels
+      and histories == (old self).histories
   }
 
-  claim every run_tick(_, _, levels) returned report {
-    levels == @levels and identical(report, result)
+  claim every run_tick(_, _, levels, histories) returned report {
+    levels == @levels and histories == @histories and identical(report, result)
   }
 
   claim identical(@layout, old @layout)
@@ -87,6 +102,6 @@ pub fn Controller.tick(edit self) -> Report uses Clock, files, tasks {
 
   refusals = find_refusals(@root.readable, @layout)
   with Sensors = (SensorFiles {}), Duties = (DutyFiles { refusals }) {
-    run_tick(@root, @layout, edit @levels)
+    run_tick(@root, @layout, edit @levels, edit @histories)
   }
 }

@@ -1,8 +1,11 @@
 // Says which files in a tree are sensors, which are fans, and how each fan is driven.
-import ./curves { Curve, Duty, full_speed }
+import ./curves { Curve, Degrees, Duty, full_speed }
 
 // The most that a duty may change in one tick.
 pub type Step = Int where 1 <= it <= 100
+
+// How far a zone's hottest reading may fall before its held temperature follows.
+pub type Margin = Degrees where it >= 0
 
 // A file is named by its path below the tree's root, as in "rack1/inlet".
 pub data Sensor {
@@ -14,9 +17,10 @@ pub data Sensor {
 pub data Zone {
   watches: List<Text>,  // the files of its sensors
   curve: Curve,
+  margin: Margin = 0,
 }
 
-// Its own `watches` and `curve` are its zone 0.
+// Its own `watches`, `curve` and `margin` are its zone 0.
 pub data Fan {
   file: Text,
   watches: List<Text>,  // the files of its sensors
@@ -25,16 +29,17 @@ pub data Fan {
   step: Step,
   // The duty before the first tick. It has to be given, since duty files are never read.
   initial_duty: Duty = full_speed,
+  margin: Margin = 0,
   extra_zones: List<Zone> = [],  // numbered from 1
 }
 
 // Returns all of the fan's zones, with each at its number.
 pub fn Fan.zones(self) -> List<Zone> {
   claim result.size == 1 + @extra_zones.size
-  claim result[0].watches == @watches and identical(result[0].curve, @curve)
+  claim identical(result[0], Zone { watches: @watches, curve: @curve, margin: @margin })
   claim every at, zone in @extra_zones { identical(result[at + 1], zone) }
 
-  [Zone { watches: @watches, curve: @curve }] + @extra_zones
+  [Zone { watches: @watches, curve: @curve, margin: @margin }] + @extra_zones
 }
 
 pub spec fn has_no_empty_zone(fan: Fan) -> Bool {

@@ -1,5 +1,5 @@
 // Decides what duty a fan gets in one tick.
-import ./curves { Duty, full_speed }
+import ./curves { Celsius, Duty, full_speed }
 import ./layouts { Fan, has_no_empty_zone }
 import ./reports { Cause, Reason }
 import ./sensors { Reading }
@@ -15,27 +15,43 @@ pub fn Level.known(self) -> Duty? {
   if @low == @high { @low } else { none }
 }
 
-// `duty` is what to write in this tick, on the way to `target`.
-pub data Plan { target: Duty, duty: Duty, reason: Reason }
+// What a fan carries over from the ticks that applied.
+pub data History {
+  held: List<Celsius?>,  // for each zone, and none until all of its sensors are good
+}
+
+pub fn History.new(fan: Fan) -> History {
+  History { held: List.filled(1 + fan.extra_zones.size, none) }
+}
+
+pub spec fn History.fits(self, fan: Fan) -> Bool { @held.size == 1 + fan.extra_zones.size }
+
+// `duty` is what to write in this tick, on the way to `target`. `history` is what to keep if the
+// tick applies.
+pub data Plan { target: Duty, duty: Duty, reason: Reason, history: History }
 
 // Whether a sensor in any of the fan's zones is stale or unreadable.
 pub spec fn is_blind(fan: Fan, readings: Map<Text, Reading>) -> Bool {
   any zone in fan.zones() { has_bad_sensor(zone, readings) }
 }
 
-pub fn plan(fan: Fan, level: Level, readings: Map<Text, Reading>) -> Plan {
-  proved require has_no_empty_zone(fan), fan.floor <= level.low
+pub fn plan(fan: Fan, level: Level, history: History, readings: Map<Text, Reading>) -> Plan {
+  proved require has_no_empty_zone(fan), fan.floor <= level.low, history.fits(fan)
 
+  claim result.history.fits(fan)
   claim fan.floor <= result.duty and fan.floor <= result.target
   claim if is_blind(fan, readings) { result.target == 100 and result.duty == 100 }
 
   // The target is enough for every zone, and no more than one of them or the floor needs.
-  claim every zone in fan.zones() {
-    if demand_of(zone, readings) is :asks(request) { result.target >= request.duty }
+  claim every number, zone in fan.zones() {
+    if demand_of(zone, history.held[number], readings) is :asks(request) {
+      result.target >= request.duty
+    }
   }
 
-  claim is_blind(fan, readings) or result.target == fan.floor or any zone in fan.zones() {
-    demand_of(zone, readings) is :asks(request) and result.target == request.duty
+  claim is_blind(fan, readings) or result.target == fan.floor or any number, zone in fan.zones() {
+    demand_of(zone, history.held[number], readings) is :asks(request)
+      and result.target == request.duty
   }
 
   // It goes all the way to the target, or else a whole step toward it.
@@ -53,7 +69,8 @@ pub fn plan(fan: Fan, level: Level, readings: Map<Text, Reading>) -> Plan {
   // A fan that's too slow for its temperature is never slowed further.
   claim result.duty >= min(result.target, level.low)
 
-  demands = fan.zones().map(zone => demand_of(zone, readings))
+  zones = fan.zones()
+  demands = List.filled_by(zones.size, at => demand_of(zones[at], history.held[at], readings))
   (target, set_by) = choose_target(demands, fan.floor)
   duty = if set_by is :bad_sensor(_) {
     full_speed
@@ -61,7 +78,8 @@ pub fn plan(fan: Fan, level: Level, readings: Map<Text, Reading>) -> Plan {
     max(min(target, level.low + fan.step), level.high - fan.step)
   }
 
-  Plan { target, duty, reason: Reason { set_by } }
+  held = demands.map(demand => demand.held())
+  Plan { target, duty, reason: Reason { set_by }, history: History { held } }
 }
 
 // A zone wins a tie with the floor, or with a later zone.

@@ -5,7 +5,8 @@ import ./samples { fan }
 // Returns its target and its duty.
 fn plan_for(level: Level, cpu: Reading, gpu: Reading) -> (Duty, Duty) {
   readings = Map<Text, Reading>.of_pairs([("cpu", cpu), ("gpu", gpu), ("unwatched", :garbled)])
-  planned = plan(fan("fan", ["cpu", "gpu"]), level, readings)
+  watcher = fan("fan", ["cpu", "gpu"])
+  planned = plan(watcher, level, History(watcher), readings)
   (planned.target, planned.duty)
 }
 
@@ -48,7 +49,8 @@ fn cause_of(a: Reading, b: Reading, c: Reading, d: Reading, e: Reading) -> Cause
   ]
 
   readings = Map<Text, Reading>.of_pairs([("a", a), ("b", b), ("c", c), ("d", d), ("e", e)])
-  plan(Fan { ..first, extra_zones }, Level.exactly(50), readings).reason.set_by
+  zoned = Fan { ..first, extra_zones }
+  plan(zoned, Level.exactly(50), History(zoned), readings).reason.set_by
 }
 
 test cause_of {

@@ -2,7 +2,7 @@
 import grants
 import ./duties { Duties }
 import ./layouts { Fan, Layout, is_sensor }
-import ./plans { Level, is_blind, plan }
+import ./plans { History, Level, is_blind, plan }
 import ./reports {
   FanReport, Report, agrees_with, is_true_of_readings, names_bad_sensors, sensor_problems,
 }
@@ -20,13 +20,22 @@ pub spec fn levels_fit(fans: [Fan], levels: [Level]) -> Bool {
   }
 }
 
+pub spec fn histories_fit(fans: [Fan], histories: [History]) -> Bool {
+  histories.size == fans.size and every at, fan in fans { histories[at].fits(fan) }
+}
+
 // The duties that the fan's file may hold are more than a step apart.
 pub spec fn is_jump_in_doubt(fan: Fan, level: Level) -> Bool { level.high - level.low > fan.step }
 
-pub fn run_tick(root: grants.Writable, layout: Layout, edit levels: List<Level>) -> Report {
-  proved require levels_fit(layout.fans, levels)
+pub fn run_tick(
+  root: grants.Writable,
+  layout: Layout,
+  edit levels: List<Level>,
+  edit histories: List<History>,
+) -> Report {
+  proved require levels_fit(layout.fans, levels), histories_fit(layout.fans, histories)
 
-  claim levels_fit(layout.fans, levels)
+  claim levels_fit(layout.fans, levels) and histories_fit(layout.fans, histories)
 
   // Only sensor files are read, and only duty files are written.
   claim never uses files except [Sensors.read, Duties.write]
@@ -70,7 +79,7 @@ pub fn run_tick(root: grants.Writable, layout: Layout, edit levels: List<Level>)
   claim (result.outcome is :applied) == (all_writes_worked() and not was_canceled())
   claim result.fans.size == layout.fans.size
   claim every at, fan in layout.fans {
-    planned = plan(fan, (old levels)[at], result.readings)
+    planned = plan(fan, (old levels)[at], (old histories)[at], result.readings)
     result.fans[at].file == fan.file
       and result.fans[at].target == planned.target
       and result.fans[at].reason == planned.reason
@@ -78,8 +87,12 @@ pub fn run_tick(root: grants.Writable, layout: Layout, edit levels: List<Level>)
         was_left_at(fan.file, planned.duty)
           and result.fans[at].written == planned.duty
           and levels[at] == Level.exactly(planned.duty)
+          and histories[at] == planned.history
       }
   }
+
+  // One that doesn't apply leaves every history as it was.
+  claim result.outcome is :applied or histories == old histories
 
   // A fan with a stale or unreadable sensor is left at full speed.
   claim if result.outcome is :applied {
@@ -136,7 +149,7 @@ pub fn run_tick(root: grants.Writable, layout: Layout, edit levels: List<Level>)
 
   fans = layout.fans
   readings = read_all(root.readable, layout.sensors)
-  plans = List.filled_by(fans.size, at => plan(fans[at], levels[at], readings))
+  plans = List.filled_by(fans.size, at => plan(fans[at], levels[at], histories[at], readings))
   changes = List.filled_by(fans.size, at => Change {
     file: fans[at].file,
     before: levels[at],
@@ -145,6 +158,7 @@ pub fn run_tick(root: grants.Writable, layout: Layout, edit levels: List<Level>)
 
   settled = apply(root, changes)
   levels = settled.levels
+  if settled.outcome is :applied { histories = plans.map(planned => planned.history) }
 
   Report {
     outcome: settled.outcome,

@@ -14,51 +14,68 @@ table Weather | contents: Str {
   garbled     | "ERR"
 }
 
-fn tick(edit levels: List<Level>, weather: Weather, fates: [Fate]) -> Report {
+// What a controller keeps between ticks.
+data State {
+  levels: List<Level> = [Level.exactly(50), Level.exactly(50)],
+  histories: List<History> = fans.map(each => History(each)),
+}
+
+fn tick(edit state: State, weather: Weather, fates: [Fate]) -> Report {
   sample = Sample { contents: copy weather.contents.bytes, modified: Clock.now() }
   Sensors.read.answer_next(:ok(sample))
   Duties.fates = copy fates
-  run_tick(grants.fake_folder(), Layout([sensor("cpu")], fans), edit levels)
+  run_tick(
+    grants.fake_folder(),
+    Layout([sensor("cpu")], fans),
+    edit state.levels,
+    edit state.histories,
+  )
 }
 
-fn initial_levels() -> List<Level> { [Level.exactly(50), Level.exactly(50)] }
-
 test "after a restore is refused, the next tick steps from the duty that stayed" {
-  var levels = initial_levels()
-  report = tick(edit levels, :hot, [:works, :refused, :refused])
+  var state = State {}
+  report = tick(edit state, :hot, [:works, :refused, :refused])
   expect report.problems == [:write_failed("b", :denied), :not_restored("a", :denied)]
   expect report.fans.map(each => each.written) == [60, 50]
 
-  _ = tick(edit levels, :cold, [])
+  _ = tick(edit state, :cold, [])
   expect Duties.files.values() == [50, 40]
 }
 
 test "after a restore goes unconfirmed, the next tick is within a step of both duties" {
-  var levels = initial_levels()
-  report = tick(edit levels, :mild, [:works, :refused, each(Fate.lost, :lands_unconfirmed)])
+  var state = State {}
+  report = tick(edit state, :mild, [:works, :refused, each(Fate.lost, :lands_unconfirmed)])
   expect report.outcome == :partly_applied and report.fans[0].written is none
 
   (weather, duty) = each((Weather.cold, 44), (Weather.hot, 60))
-  _ = tick(edit levels, weather, [])
+  _ = tick(edit state, weather, [])
   expect Duties.files["a"] == duty
 }
 
 test "a jump to full speed that's in doubt is stepped down from, though it never landed" {
-  var levels = initial_levels()
-  _ = tick(edit levels, :garbled, [:lost, :lost])
+  var state = State {}
+  _ = tick(edit state, :garbled, [:lost, :lost])
   expect Duties.files["a"] == 50
 
-  _ = tick(edit levels, :cold, [])
+  _ = tick(edit state, :cold, [])
   expect Duties.files.values() == [90, 40]
+}
+
+test "a tick that fails leaves the histories as they were, even if it's partly applied" {
+  var state = State {}
+  _ = tick(edit state, :mild, [])
+  before = state.histories
+  report = tick(edit state, each(Weather.all), [:works, :refused, each(Fate.refused, :lost)])
+  expect report.outcome is not :applied and state.histories == before
 }
 
 type Ticks = List<(Weather, [Fate; 4])> where it.size <= 8
 
 test "over any run of failing ticks, no fan jumps and each report is true" (ticks: Ticks) {
-  var levels = initial_levels(), may_have_jumped = [false, false], in_doubt = [false, false]
+  var state = State {}, may_have_jumped = [false, false], in_doubt = [false, false]
   for (weather, fates) in ticks {
     before = Duties.files.values()
-    report = tick(edit levels, weather, fates)
+    report = tick(edit state, weather, fates)
     for at, each in fans {
       held = Duties.files[each.file]
       change = held - before[at]

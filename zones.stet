@@ -1,6 +1,6 @@
 // Works out what one zone asks of its fan.
-import ./curves { Celsius, Duty }
-import ./layouts { Zone }
+import ./curves { Celsius, Degrees, Duty }
+import ./layouts { Margin, Zone }
 import ./sensors { Reading }
 
 pub type Demand =
@@ -8,6 +8,11 @@ pub type Demand =
   | asks(Request)
 
 pub data Request { duty: Duty, hottest_sensor: Text, held: Celsius }
+
+// Returns the temperature to hold until the next tick. A blind zone forgets it.
+pub fn Demand.held(self) -> Celsius? {
+  if self is :asks(request) { request.held } else { none }
+}
 
 pub spec fn has_bad_sensor(zone: Zone, readings: Map<Text, Reading>) -> Bool {
   any file in zone.watches { readings.get(file) is not some(:fresh(_)) }
@@ -21,13 +26,15 @@ pub spec fn is_hottest(temperature: Celsius, zone: Zone, readings: Map<Text, Rea
 }
 
 // A zone is blind unless all of its sensors are fresh, since any other could be the hottest.
-pub fn demand_of(zone: Zone, readings: Map<Text, Reading>) -> Demand {
+pub fn demand_of(zone: Zone, was_held: Celsius?, readings: Map<Text, Reading>) -> Demand {
   proved require zone.watches.size > 0
 
   claim (result is :blind(_)) == has_bad_sensor(zone, readings)
   claim every temperature: Celsius {
     if is_hottest(temperature, zone, readings) {
-      result is :asks(request) and request.duty == zone.curve.duty_at(temperature)
+      result is :asks(request)
+        and request.held == hold(was_held, temperature, zone.margin)
+        and request.duty == max(zone.curve.duty_at(request.held), zone.curve.duty_at(temperature))
     }
   }
 
@@ -41,7 +48,30 @@ pub fn demand_of(zone: Zone, readings: Map<Text, Reading>) -> Demand {
     }
   }
 
-  :asks(Request { duty: zone.curve.duty_at(hottest), hottest_sensor, held: hottest })
+  // A curve may fall, so the held temperature alone could ask for less than the reading does.
+  held = hold(was_held, hottest, zone.margin)
+  duty = max(zone.curve.duty_at(held), zone.curve.duty_at(hottest))
+  :asks(Request { duty, hottest_sensor, held })
+}
+
+// Returns the new held temperature, which is never below the reading or more than the margin above.
+fn hold(was_held: Celsius?, hottest: Celsius, margin: Margin) -> Celsius {
+  claim match was_held {
+    none => result == hottest
+    some(held) if hottest > held => result == hottest
+    some(held) if held.units - hottest.units > margin.units =>
+      result.units == hottest.units + margin.units
+    some(held) => result == held
+  }
+
+  claim 0 <= result.units - hottest.units <= margin.units
+
+  held = was_held else return hottest
+  if hottest > held { return hottest }
+
+  // A sum that's too large for a temperature is above any that's held.
+  limit = Degrees(hottest).checked_add(margin) else return held
+  min(held, limit)
 }
 
 fn fresh_temperature(readings: Map<Text, Reading>, file: Str) -> Celsius? {

@@ -1,5 +1,5 @@
 // Zones, margins and delays, as an importer sees them.
-import fancurve { Cause, Celsius, Controller, Curve, Fan, Report, Sensor, Zone }
+import fancurve { Cause, Celsius, Controller, Curve, Fan, Margin, Report, Sensor, Zone }
 
 with fancurve
 
@@ -74,4 +74,61 @@ test "a sensor may be in several zones, and is read no more often for that" {
   _ = tick(edit controller, 35)
   expect duty() == 80
   expect Fs.read.calls.size == 2
+}
+
+test "a held temperature rises at once, and falls only past the margin" {
+  var controller = start(Fan { ..one_zone, margin: 2 })
+  ticks: List<(Celsius, Celsius, Int)> = [
+    (60, 60, 70),
+    (61, 61, 73),
+    (59, 61, 73),
+    (60.5, 61, 73),
+    (58, 60, 70),
+    (50, 52, 46),
+    (62, 62, 76),
+  ]
+
+  for (cpu, held, expected) in ticks {
+    expect tick(edit controller, cpu).fans[0].reason.set_by == :zone(0, "cpu", held)
+    expect duty() == expected
+  }
+}
+
+test "a margin stops a fan from hunting while its sensor wobbles" {
+  var controller = start(Fan { ..one_zone, margin: 2 })
+  for _ in 0..5 {
+    for cpu in [61, 59, 60] {
+      _ = tick(edit controller, Celsius(cpu))
+      expect duty() == 73
+    }
+  }
+}
+
+test "a zone with a bad sensor starts afresh, and the others go on following their readings" {
+  extra_zones = [Zone { ..inlet_zone, margin: 5 }]
+  var controller = start(Fan { ..one_zone, margin: 5, extra_zones })
+  ticks: List<(Celsius, Celsius?, Int, Cause)> = [
+    (60, 35, 80, :zone(1, "inlet", 35)),
+    (66, none, 100, :bad_sensor("inlet")),
+    (62, 22, 88, :zone(0, "cpu", 66)),
+    (30, 22, 28, :zone(1, "inlet", 22)),
+  ]
+
+  for (cpu, inlet, expected, cause) in ticks {
+    expect tick(edit controller, cpu, inlet).fans[0].reason.set_by == cause
+    expect duty() == expected
+  }
+}
+
+test "a margin costs no cooling on a curve that falls" {
+  var controller = start(Fan { ..one_zone, curve: Curve([(30, 80), (50, 40)]), margin: 10 })
+  _ = tick(edit controller, 50)
+  expect duty() == 40
+  expect tick(edit controller, 45).fans[0].reason.set_by == :zone(0, "cpu", 50)
+  expect duty() == 50
+}
+
+test "a margin can't be negative" {
+  expect Margin.of(fancurve.Degrees.units(-1)) is none
+  expect Margin.of(fancurve.Degrees.units(0)) is not none
 }
