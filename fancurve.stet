@@ -22,6 +22,7 @@ pub type Fan = layouts.Fan
 pub type Zone = layouts.Zone
 pub type Step = layouts.Step
 pub type Margin = layouts.Margin
+pub type Delay = layouts.Delay
 pub type LayoutError = layouts.LayoutError
 
 pub type Curve = curves.Curve
@@ -61,7 +62,7 @@ pub fn Controller.new(take root: grants.Writable, sensors: [Sensor], fans: [Fan]
 
   claim if succeeds {
     every history in result.histories {
-      every held in history.held { held is none }
+      history.ticks_below == 0 and every held in history.held { held is none }
     }
   }
 

@@ -20,8 +20,8 @@ test "a tick reports its readings, targets and written duties" {
   var controller = start()
   Fs.write_file("cpu", "44.5\n")
   Fs.write_file("gpu", "83\n")
-  by_cpu = Reason { set_by: :zone(0, "cpu", 44.5) }
-  by_gpu = Reason { set_by: :zone(0, "gpu", 83) }
+  by_cpu = Reason { set_by: :zone(0, "cpu", 44.5), is_delayed: false }
+  by_gpu = Reason { set_by: :zone(0, "gpu", 83), is_delayed: false }
   expect controller.tick() == Report {
     outcome: :applied,
     readings: Map.of_pairs([("cpu", :fresh(44.5)), ("gpu", :fresh(83)), ("room", :fresh(50))]),

@@ -7,6 +7,9 @@ pub type Step = Int where 1 <= it <= 100
 // How far a zone's hottest reading may fall before its held temperature follows.
 pub type Margin = Degrees where it >= 0
 
+// How many ticks a fan waits before it begins to slow.
+pub type Delay = Int where it >= 0
+
 // A file is named by its path below the tree's root, as in "rack1/inlet".
 pub data Sensor {
   file: Text,
@@ -31,6 +34,7 @@ pub data Fan {
   initial_duty: Duty = full_speed,
   margin: Margin = 0,
   extra_zones: List<Zone> = [],  // numbered from 1
+  delay: Delay = 0,
 }
 
 // Returns all of the fan's zones, with each at its number.

@@ -1,6 +1,6 @@
 // Decides what duty a fan gets in one tick.
 import ./curves { Celsius, Duty, full_speed }
-import ./layouts { Fan, has_no_empty_zone }
+import ./layouts { Delay, Fan, has_no_empty_zone }
 import ./reports { Cause, Reason }
 import ./sensors { Reading }
 import ./zones { Demand, demand_of, has_bad_sensor }
@@ -18,6 +18,9 @@ pub fn Level.known(self) -> Duty? {
 // What a fan carries over from the ticks that applied.
 pub data History {
   held: List<Celsius?>,  // for each zone, and none until all of its sensors are good
+  // The ticks in a row whose target was below the duty. It stops at the fan's delay, since a higher
+  // count would change nothing.
+  ticks_below: Delay = 0,
 }
 
 pub fn History.new(fan: Fan) -> History {
@@ -54,8 +57,17 @@ pub fn plan(fan: Fan, level: Level, history: History, readings: Map<Text, Readin
       and result.target == request.duty
   }
 
-  // It goes all the way to the target, or else a whole step toward it.
-  claim if not is_blind(fan, readings) and level.low == level.high {
+  // It keeps its duty in the first `delay` ticks that would slow it, unless that duty is in doubt.
+  claim result.history.ticks_below
+    == if result.target < level.high { min(history.ticks_below + 1, fan.delay) } else { 0 }
+  claim result.reason.is_delayed
+    == (level.low == level.high and result.target < level.low and history.ticks_below < fan.delay)
+  claim if result.reason.is_delayed { result.duty == level.low }
+
+  // Otherwise it goes all the way to the target, or else a whole step toward it.
+  claim if not is_blind(fan, readings)
+      and not result.reason.is_delayed
+      and level.low == level.high {
     result.duty == level.low + (result.target - level.low).clamp(-fan.step, fan.step)
   }
 
@@ -72,14 +84,28 @@ pub fn plan(fan: Fan, level: Level, history: History, readings: Map<Text, Readin
   zones = fan.zones()
   demands = List.filled_by(zones.size, at => demand_of(zones[at], history.held[at], readings))
   (target, set_by) = choose_target(demands, fan.floor)
+
+  // If the duty is in doubt, the higher one counts as the duty that the tick began with.
+  is_below = target < level.high
+  is_waiting = is_below and history.ticks_below < fan.delay
+  ticks_below = if is_waiting { history.ticks_below + 1 } else if is_below { fan.delay } else { 0 }
+  is_delayed = is_waiting and level.known() is not none
+
   duty = if set_by is :bad_sensor(_) {
     full_speed
+  } else if is_delayed {
+    level.high
   } else {
     max(min(target, level.low + fan.step), level.high - fan.step)
   }
 
   held = demands.map(demand => demand.held())
-  Plan { target, duty, reason: Reason { set_by }, history: History { held } }
+  Plan {
+    target,
+    duty,
+    reason: Reason { set_by, is_delayed },
+    history: History { held, ticks_below },
+  }
 }
 
 // A zone wins a tie with the floor, or with a later zone.

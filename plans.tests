@@ -63,3 +63,17 @@ test cause_of {
   :garbled, :fresh(50), :garbled, :garbled, :garbled         => :bad_sensor("a")
   :fresh(100), :fresh(50), :garbled, :stale(9, 1m), :garbled => :bad_sensor("d")
 }
+
+// The fan has a delay of 2, and has counted one tick.
+fn delayed_plan(level: Level, cpu: Celsius) -> Plan {
+  readings = Map<Text, Reading>.of_pairs([("cpu", :fresh(cpu))])
+  history = History { held: [none], ticks_below: 1 }
+  plan(Fan { ..fan("fan", ["cpu"]), delay: 2 }, level, history, readings)
+}
+
+test "a fan whose duty is in doubt isn't delayed, and the tick counts by its higher duty" {
+  (cpu, duty, ticks_below) = each((20, 46, 2), (53, 53, 2), (56, 56, 0))
+  planned = delayed_plan(Level { low: 50, high: 56 }, Celsius(cpu))
+  expect planned.duty == duty and not planned.reason.is_delayed
+  expect planned.history.ticks_below == ticks_below
+}

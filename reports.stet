@@ -20,7 +20,10 @@ pub data FanReport {
 }
 
 // Why a tick aimed for the duty that it did, whether or not it applied.
-pub data Reason { set_by: Cause }
+pub data Reason {
+  set_by: Cause,
+  is_delayed: Bool,  // Its delay kept the fan from slowing.
+}
 
 // What set a fan's target.
 pub type Cause =
@@ -29,7 +32,10 @@ pub type Cause =
   | floor
 
 pub Reason is Shown {
-  fn text(self) -> Text { "the target was set by {@set_by}" }
+  fn text(self) -> Text {
+    delay = if @is_delayed { ", and the delay kept the fan from slowing" } else { "" }
+    "the target was set by {@set_by}{delay}"
+  }
 }
 
 pub Cause is Shown {

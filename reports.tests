@@ -9,7 +9,7 @@ test words {
   :not_restored("rear", :denied) => "the fan rear may not be at its previous duty: access is denied"
 }
 
-fn sentence(set_by: Cause) -> Text { "{Reason { set_by }}" }
+fn sentence(set_by: Cause, is_delayed: Bool = false) -> Text { "{Reason { set_by, is_delayed }}" }
 
 test "a reason prints as a sentence" {
   expect sentence(:floor) == "the target was set by the floor"
@@ -18,4 +18,6 @@ test "a reason prints as a sentence" {
     == "the target was set by zone 1, held at 30 degrees, whose hottest sensor is inlet"
   expect sentence(:zone(0, "cpu", -0.25))
     == "the target was set by zone 0, held at -0.25 degrees, whose hottest sensor is cpu"
+  expect sentence(:floor, is_delayed: true)
+    == "the target was set by the floor, and the delay kept the fan from slowing"
 }

@@ -1,5 +1,7 @@
 // Zones, margins and delays, as an importer sees them.
-import fancurve { Cause, Celsius, Controller, Curve, Fan, Margin, Report, Sensor, Zone }
+import fancurve {
+  Cause, Celsius, Controller, Curve, Delay, Fan, FanReport, Margin, Reason, Report, Sensor, Zone,
+}
 
 with fancurve
 
@@ -128,7 +130,76 @@ test "a margin costs no cooling on a curve that falls" {
   expect duty() == 50
 }
 
-test "a margin can't be negative" {
+test "a delay keeps a fan from slowing, and starts again after a tick that wouldn't slow it" {
+  var controller = start(Fan { ..one_zone, step: 10, delay: 2 })
+  ticks: List<(Celsius, Int, Int, Bool)> = [
+    (50, 40, 70, true),
+    (50, 40, 70, true),
+    (60, 70, 70, false),
+    (50, 40, 70, true),
+    (50, 40, 70, true),
+    (50, 40, 60, false),
+    (50, 40, 50, false),
+    (50, 40, 40, false),
+    (70, 100, 50, false),
+  ]
+
+  for (cpu, target, expected, is_delayed) in ticks {
+    report = tick(edit controller, cpu).fans[0]
+    expect report.target == target and report.reason.is_delayed == is_delayed
+    expect duty() == expected
+  }
+}
+
+test "a delay keeps a fan at full speed while its sensor comes and goes" {
+  var controller = start(Fan { ..one_zone, step: 10, delay: 2 })
+  readings: List<Celsius?> = [none, 50, 50, none, 50, 50, 50]
+  duties = readings.map(cpu => {
+    _ = tick(edit controller, cpu)
+    duty()
+  })
+
+  expect duties == [100, 100, 100, 100, 100, 100, 90]
+}
+
+fn broken_tick(edit controller: Controller, cpu: Celsius?) -> FanReport {
+  fancurve.break_file("fan")
+  report = tick(edit controller, cpu)
+  fancurve.mend_file("fan")
+  expect report.outcome == :rolled_back
+  report.fans[0]
+}
+
+test "a tick that fails changes no held temperature or count, and reports what it aimed for" {
+  var controller = start(Fan { ..one_zone, margin: 5, delay: 1 })
+  _ = tick(edit controller, 60)
+  expect duty() == 70
+
+  hot = broken_tick(edit controller, 70)
+  expect hot.target == 100 and hot.reason.set_by == :zone(0, "cpu", 70)
+  expect tick(edit controller, 58).fans[0].reason.set_by == :zone(0, "cpu", 60)
+  expect duty() == 70
+
+  reason = Reason { set_by: :zone(0, "cpu", 45), is_delayed: true }
+  delayed = FanReport { file: "fan", target: 35, written: 70, reason }
+  expect broken_tick(edit controller, 40) == delayed
+  expect tick(edit controller, 40).fans[0] == delayed
+  expect duty() == 70
+
+  _ = tick(edit controller, 40)
+  expect duty() == 35
+}
+
+test "a bad sensor in a tick that fails doesn't make its zone forget, or reset the count" {
+  var controller = start(Fan { ..one_zone, margin: 5, delay: 1 })
+  expect tick(edit controller, 50).fans[0].reason.is_delayed
+  expect broken_tick(edit controller, none).reason.set_by == :bad_sensor("cpu")
+  expect tick(edit controller, 48).fans[0].reason.set_by == :zone(0, "cpu", 50)
+  expect duty() == 40
+}
+
+test "neither a margin nor a delay can be negative" {
+  expect Delay.of(-1) is none and Delay.of(0) is not none
   expect Margin.of(fancurve.Degrees.units(-1)) is none
   expect Margin.of(fancurve.Degrees.units(0)) is not none
 }
