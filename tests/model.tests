@@ -1,11 +1,11 @@
 // These tests see only what an importer does, and run on the fake tree that the package ships.
-import fancurve { Controller, Curve, Duty, Fan, Sensor }
+import fancurve { Cause, Celsius, Controller, Curve, Duty, Fan, Reason, Sensor, Zone }
 import tasks
 
 with fancurve
 
 type Probe = cpu | gpu | inlet
-type Position = front | rear | side
+type Position = front | rear | side | top
 type WholeDegrees = Int where -10 <= it <= 110
 
 type Event =
@@ -21,15 +21,26 @@ type Events = List<Event> where it.size <= 24
 // Each sensor's max_age, in seconds.
 const max_ages: Map<Text, Int> = Map.of_pairs([("cpu", 10), ("gpu", 6), ("inlet", 14)])
 
-// Every fan's curve runs from 10% at 30 degrees to 100% at 70.
+const rising: Curve = Curve([(30, 10), (70, 100)])
+const falling: Curve = Curve([(0, 80), (60, 20)])
+
 const fans: List<Fan> = [
   fan("front", ["cpu"], floor: 0, step: 1),
   fan("rear", ["cpu", "gpu"], floor: 25, step: 7),
   fan("side", ["inlet", "gpu"], floor: 50, step: 100),
+  Fan {
+    ..fan("top", ["gpu"], floor: 40, step: 15),
+    margin: 8,
+    extra_zones: [
+      Zone { watches: ["inlet"], curve: falling, margin: 20 },
+      Zone { watches: ["gpu", "cpu"], curve: rising, margin: 3 },
+    ],
+    delay: 2,
+  },
 ]
 
 fn fan(file: Str, watches: List<Text>, floor: Duty, step: fancurve.Step) -> Fan {
-  Fan { file, watches, curve: Curve([(30, 10), (70, 100)]), floor, step, initial_duty: 50 }
+  Fan { file, watches, curve: rising, floor, step, initial_duty: 50 }
 }
 
 fn start() -> Controller {
@@ -44,45 +55,95 @@ fn duties() -> List<Int> {
   fans.map(each => Int(fancurve.duty_of(each.file) else panic("{each.file} holds no duty")))
 }
 
+fn zones_of(fan: Fan) -> List<Zone> {
+  [Zone { watches: fan.watches, curve: fan.curve, margin: fan.margin }] + fan.extra_zones
+}
+
+fn watched_by(fan: Fan) -> List<Text> { zones_of(fan).flat_map(zone => zone.watches) }
+
+// Each of these curves has two points.
+fn duty_on(curve: Curve, degrees: Int) -> Int {
+  (cold, hot) = (curve.points[0].0.to_int(:down), curve.points[1].0.to_int(:down))
+  (first, last) = (curve.points[0].1, curve.points[1].1)
+  var duty = 0
+  while (duty - first) * (hot - cold) < (degrees.clamp(cold, hot) - cold) * (last - first) {
+    duty += 1
+  }
+
+  duty
+}
+
 // The spec's rules, written out slowly. A sensor has no entry in `degrees` if it's garbled.
 data Model {
   degrees: Map<Text, Int> = Map.of_pairs([("cpu", 45), ("gpu", 45), ("inlet", 45)]),
   seconds_old: Map<Text, Int> = Map.of_pairs([("cpu", 0), ("gpu", 0), ("inlet", 0)]),
   broken: Set<Text> = Set(),
-  duties: List<Int> = [50, 50, 50],
+  duties: List<Int> = [50, 50, 50, 50],
+  held: Map<(Text, Int), Int> = Map(),  // by fan and zone
+  counts: List<Int> = [0, 0, 0, 0],
 }
 
 fn Model.is_usable(self, sensor: Str) -> Bool {
   @degrees.has(sensor) and @seconds_old[sensor] <= max_ages[sensor] and not @broken.has(sensor)
 }
 
-fn Model.target(self, of: Fan) -> Int {
-  if not of.watches.all(sensor => @is_usable(sensor)) { return 100 }
-  var target: Int = max(of.floor, 10)
-  for sensor in of.watches {
-    while target < 100 and (target - 10) * 40 < (@degrees[sensor] - 30) * 90 { target += 1 }
+// Moves the zone's held temperature, and returns what it asks for if its sensors are good.
+fn Model.follow(edit self, file: Text, number: Int, zone: Zone) -> (Int, Cause)? {
+  if not zone.watches.all(sensor => @is_usable(sensor)) {
+    _ = @held.swap_remove((file, number))
+    return none
   }
 
-  target
+  sensor = zone.watches.sorted_by(sensor => -@degrees[sensor])[0]
+  hottest = @degrees[sensor]
+  margin = zone.margin.to_int(:down)
+  var held = @held.get((file, number)) else hottest
+  if hottest > held { held = hottest }
+  if held - hottest > margin { held = hottest + margin }
+  @held[(file, number)] = held
+
+  duty = max(duty_on(zone.curve, held), duty_on(zone.curve, hottest))
+  (duty, Cause.zone(number, sensor, Celsius(held)))
 }
 
-// Returns whether the tick applied.
-fn Model.tick(edit self) -> Bool {
-  if fans.any(each => @broken.has(each.file)) { return false }
-  for at, each in fans {
-    target = @target(each)
-    if not each.watches.all(sensor => @is_usable(sensor)) { @duties[at] = 100 }
-    for _ in 0..each.step { @duties[at] += (target - @duties[at]).sign() }
+fn Model.target(edit self, of: Fan) -> (Int, Cause) {
+  var candidates = List<(Int, Cause)>()
+  for number, zone in zones_of(of) {
+    if @follow(of.file, number, zone) is some(asked) { candidates.push(asked) }
   }
 
-  true
+  for sensor in watched_by(of) {
+    if not @is_usable(sensor) { return (100, :bad_sensor(sensor)) }
+  }
+
+  candidates.push((of.floor, :floor))
+  candidates.sorted_by(((duty, _)) => -duty)[0]
+}
+
+// Returns the outcome, and each fan's target and reason.
+fn Model.tick(edit self) -> (fancurve.Outcome, List<(Int, Reason)>) {
+  var next = copy self, aims = List<(Int, Reason)>()
+  for at, each in fans {
+    (target, set_by) = next.target(each)
+    next.counts[at] = if target < @duties[at] { @counts[at] + 1 } else { 0 }
+    is_delayed = 1 <= next.counts[at] <= each.delay
+    aims.push((target, Reason { set_by, is_delayed }))
+
+    if is_delayed { continue }
+    if set_by is :bad_sensor(_) { next.duties[at] = 100 }
+    for _ in 0..each.step { next.duties[at] += (target - next.duties[at]).sign() }
+  }
+
+  if fans.any(each => @broken.has(each.file)) { return (:rolled_back, aims) }
+  self = next
+  (:applied, aims)
 }
 
 // Makes the same thing happen to the model and to the tree.
 fn happen(event: Event, edit model: Model) {
   match event {
     :measure(probe, degrees) => {
-      fancurve.set_temperature(probe.name, fancurve.Celsius(degrees))
+      fancurve.set_temperature(probe.name, Celsius(degrees))
       model.degrees[probe.name] = degrees
       model.seconds_old[probe.name] = 0
     }
@@ -108,10 +169,11 @@ test "the controller agrees with a plain model, with a tick after each event" (e
   for event in events {
     happen(event, edit model)
     report = controller.tick()
-    expect report.outcome == if model.tick() { :applied } else { :rolled_back }
+    (outcome, aims) = model.tick()
+    expect report.outcome == outcome
     expect duties() == model.duties
-    for at, each in fans {
-      expect report.fans[at].target == model.target(each)
+    for at in 0..fans.size {
+      expect (report.fans[at].target, report.fans[at].reason) == aims[at]
       expect report.fans[at].written is some(duty) and duty == model.duties[at]
     }
 
@@ -132,7 +194,7 @@ test "whatever the disk does, no fan is harmed and the report is true" {
       after = duties()
       for at, each in fans {
         change = after[at] - before[at]
-        is_blind = each.watches.any(sensor => report.readings[sensor] is not :fresh(_))
+        is_blind = watched_by(each).any(sensor => report.readings[sensor] is not :fresh(_))
         expect after[at] >= each.floor and change >= -each.step
         expect change <= each.step or is_blind or may_owe_a_jump[at]
         if is_blind and report.outcome is :applied { expect after[at] == 100 }

@@ -203,3 +203,28 @@ test "neither a margin nor a delay can be negative" {
   expect Margin.of(fancurve.Degrees.units(-1)) is none
   expect Margin.of(fancurve.Degrees.units(0)) is not none
 }
+
+type Warmth = Int where 25 <= it <= 75
+type Slack = Int where 0 <= it <= 12
+type Readings = List<(Warmth, Warmth?)> where it.size <= 10
+
+data Tuning { duties: [fancurve.Duty; 3], step: fancurve.Step, margins: [Slack; 2], delay: Slack }
+
+test "a fan is never slower than a twin with no margins or delay" (tuning: Tuning, run: Readings) {
+  curve = Curve([(30, tuning.duties[0]), (50, tuning.duties[1]), (70, tuning.duties[2])])
+  zone = Zone { watches: ["inlet"], curve }
+  twin = Fan { ..one_zone, file: "twin", curve, step: tuning.step, extra_zones: [zone] }
+  tuned = Fan {
+    ..twin,
+    file: "fan",
+    margin: Margin(tuning.margins[0]),
+    extra_zones: [Zone { ..zone, margin: Margin(tuning.margins[1]) }],
+    delay: tuning.delay,
+  }
+
+  var controller = start(tuned), plain = start(twin)
+  for (cpu, inlet) in run {
+    _ = tick(edit controller, Celsius(cpu), inlet.map(degrees => Celsius(degrees)))
+    expect plain.tick().fans[0].written is some(least) and duty() >= least
+  }
+}
