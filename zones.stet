@@ -40,7 +40,12 @@ pub fn demand_of(zone: Zone, was_held: Celsius?, readings: Map<Text, Reading>) -
 
   var hottest_sensor = zone.watches[0]
   var hottest = fresh_temperature(readings, hottest_sensor) else return :blind(hottest_sensor)
-  for file in zone.watches {
+  for at, file in zone.watches {
+    invariant readings.get(hottest_sensor) == :fresh(hottest) and zone.watches.has(hottest_sensor)
+    invariant every i in 0..at {
+      readings.get(zone.watches[i]) is some(:fresh(other)) and other <= hottest
+    }
+
     temperature = fresh_temperature(readings, file) else return :blind(file)
     if temperature > hottest {
       hottest_sensor = file
