@@ -3,7 +3,7 @@ import ./curves { Celsius, Duty, full_speed }
 import ./layouts { Delay, Fan, has_no_empty_zone }
 import ./reports { Cause, Reason }
 import ./sensors { Reading }
-import ./zones { Demand, demand_of, has_bad_sensor }
+import ./zones { Demand, Request, demand_of, has_bad_sensor }
 
 // What a duty file holds, as far as we know. The two ends differ only after a write that may or may
 // not have taken effect.
@@ -45,17 +45,22 @@ pub fn plan(fan: Fan, level: Level, history: History, readings: Map<Text, Readin
   claim fan.floor <= result.duty and fan.floor <= result.target
   claim if is_blind(fan, readings) { result.target == 100 and result.duty == 100 }
 
-  // The target is enough for every zone, and no more than one of them or the floor needs.
+  // Each zone keeps its own held temperature, whatever the others ask for.
   claim every number, zone in fan.zones() {
-    if demand_of(zone, history.held[number], readings) is :asks(request) {
-      result.target >= request.duty
+    match demand_of(zone, history.held[number], readings) {
+      :blind(_) => result.history.held[number] is none
+      :asks(request) => result.history.held[number] == request.held
     }
   }
 
-  claim is_blind(fan, readings) or result.target == fan.floor or any number, zone in fan.zones() {
-    demand_of(zone, history.held[number], readings) is :asks(request)
-      and result.target == request.duty
-  }
+  // The target is the most that a zone or the floor asks for, and the reason names what set it.
+  claim (result.reason.set_by is :bad_sensor(_)) == is_blind(fan, readings)
+  claim is_set_by(
+    result.reason.set_by,
+    result.target,
+    demands_of(fan, history, readings),
+    fan.floor,
+  )
 
   // It keeps its duty in the first `delay` ticks that would slow it, unless that duty is in doubt.
   claim result.history.ticks_below
@@ -81,8 +86,7 @@ pub fn plan(fan: Fan, level: Level, history: History, readings: Map<Text, Readin
   // A fan that's too slow for its temperature is never slowed further.
   claim result.duty >= min(result.target, level.low)
 
-  zones = fan.zones()
-  demands = List.filled_by(zones.size, at => demand_of(zones[at], history.held[at], readings))
+  demands = demands_of(fan, history, readings)
   (target, set_by) = choose_target(demands, fan.floor)
 
   // If the duty is in doubt, the higher one counts as the duty that the tick began with.
@@ -108,10 +112,44 @@ pub fn plan(fan: Fan, level: Level, history: History, readings: Map<Text, Readin
   }
 }
 
-// A zone wins a tie with the floor, or with a later zone.
+fn demands_of(fan: Fan, history: History, readings: Map<Text, Reading>) -> List<Demand> {
+  proved require has_no_empty_zone(fan), history.fits(fan)
+
+  claim result.size == fan.zones().size
+  claim every number, zone in fan.zones() {
+    result[number] == demand_of(zone, history.held[number], readings)
+  }
+
+  zones = fan.zones()
+  List.filled_by(zones.size, at => demand_of(zones[at], history.held[at], readings))
+}
+
+// The first bad sensor comes before all else. A zone wins a tie with the floor, or with a later
+// zone.
+spec fn is_set_by(cause: Cause, target: Duty, demands: [Demand], floor: Duty) -> Bool {
+  match cause {
+    :bad_sensor(file) => target == 100 and any number, demand in demands {
+      demand == :blind(file) and every earlier in 0..number { demands[earlier] is :asks(_) }
+    }
+    :zone(number, hottest_sensor, held) => number < demands.size
+      and demands[number] == :asks(Request { duty: target, hottest_sensor, held })
+      and floor <= target
+      and every other, demand in demands {
+        demand is :asks(request)
+          and (request.duty < target or (request.duty == target and number <= other))
+      }
+    :floor => target == floor
+      and every demand in demands { demand is :asks(request) and request.duty < floor }
+  }
+}
+
 fn choose_target(demands: [Demand], floor: Duty) -> (Duty, Cause) {
+  claim is_set_by(result.1, result.0, demands, floor)
+
   var target = floor, set_by = Cause.floor
   for number, demand in demands {
+    invariant set_by is not :bad_sensor(_) and is_set_by(set_by, target, demands[..number], floor)
+
     match demand {
       :blind(file) => return (full_speed, :bad_sensor(file))
       :asks(request) => if request.duty > target or (request.duty == target and set_by is :floor) {

@@ -25,11 +25,36 @@ pub spec fn is_hottest(temperature: Celsius, zone: Zone, readings: Map<Text, Rea
     }
 }
 
+// The sensor is bad, and those that the zone lists before it are good.
+spec fn is_first_bad(sensor: Str, zone: Zone, readings: Map<Text, Reading>) -> Bool {
+  readings.get(sensor) is not some(:fresh(_)) and any at, file in zone.watches {
+    file == sensor and every i in 0..at { readings.get(zone.watches[i]) is some(:fresh(_)) }
+  }
+}
+
+// The sensor has the zone's hottest reading, and none that's listed before it has the same.
+spec fn is_first_hottest(sensor: Str, zone: Zone, readings: Map<Text, Reading>) -> Bool {
+  readings.get(sensor) is some(:fresh(temperature))
+    and is_hottest(temperature, zone, readings)
+    and is_first_with_its_reading(sensor, zone, readings)
+}
+
+spec fn is_first_with_its_reading(sensor: Str, zone: Zone, readings: Map<Text, Reading>) -> Bool {
+  any at, file in zone.watches {
+    file == sensor and every i in 0..at { readings.get(zone.watches[i]) != readings.get(sensor) }
+  }
+}
+
 // A zone is blind unless all of its sensors are fresh, since any other could be the hottest.
 pub fn demand_of(zone: Zone, was_held: Celsius?, readings: Map<Text, Reading>) -> Demand {
   proved require zone.watches.size > 0
 
   claim (result is :blind(_)) == has_bad_sensor(zone, readings)
+  claim match result {
+    :blind(sensor) => is_first_bad(sensor, zone, readings)
+    :asks(request) => is_first_hottest(request.hottest_sensor, zone, readings)
+  }
+
   claim every temperature: Celsius {
     if is_hottest(temperature, zone, readings) {
       result is :asks(request)
@@ -41,7 +66,8 @@ pub fn demand_of(zone: Zone, was_held: Celsius?, readings: Map<Text, Reading>) -
   var hottest_sensor = zone.watches[0]
   var hottest = fresh_temperature(readings, hottest_sensor) else return :blind(hottest_sensor)
   for at, file in zone.watches {
-    invariant readings.get(hottest_sensor) == :fresh(hottest) and zone.watches.has(hottest_sensor)
+    invariant readings.get(hottest_sensor) == :fresh(hottest)
+    invariant is_first_with_its_reading(hottest_sensor, zone, readings)
     invariant every i in 0..at {
       readings.get(zone.watches[i]) is some(:fresh(other)) and other <= hottest
     }
