@@ -47,7 +47,7 @@ pub fn Fan.zones(self) -> List<Zone> {
 }
 
 pub spec fn has_no_empty_zone(fan: Fan) -> Bool {
-  every zone in fan.zones() { zone.watches.size > 0 }
+  fan.watches.size > 0 and every zone in fan.extra_zones { zone.watches.size > 0 }
 }
 
 // Sensors and fans that are known to fit together.

@@ -1,9 +1,9 @@
 // Decides what duty a fan gets in one tick.
 import ./curves { Celsius, Duty, full_speed }
-import ./layouts { Delay, Fan, has_no_empty_zone }
+import ./layouts { Delay, Fan, Zone, has_no_empty_zone }
 import ./reports { Cause, Reason }
 import ./sensors { Reading }
-import ./zones { Demand, Request, demand_of, has_bad_sensor }
+import ./zones { Demand, Request, demand_of, has_bad_sensor, is_hottest }
 
 // What a duty file holds, as far as we know. The two ends differ only after a write that may or may
 // not have taken effect.
@@ -61,6 +61,24 @@ pub fn plan(fan: Fan, level: Level, history: History, readings: Map<Text, Readin
     demands_of(fan, history, readings),
     fan.floor,
   )
+
+  // Whatever is held, no zone gets less than its curve gives for its hottest reading.
+  claim every zone in fan.zones() {
+    every temperature: Celsius {
+      if is_hottest(temperature, zone, readings) {
+        result.target >= zone.curve.duty_at(temperature)
+      }
+    }
+  }
+
+  // A fan with one zone and no margin just follows its curve.
+  claim if fan.extra_zones.is_empty() and fan.margin == 0 {
+    every temperature: Celsius {
+      if is_hottest(temperature, fan.zones()[0], readings) {
+        result.target == max(fan.floor, fan.curve.duty_at(temperature))
+      }
+    }
+  }
 
   // It keeps its duty in the first `delay` ticks that would slow it, unless that duty is in doubt.
   claim result.history.ticks_below
@@ -160,4 +178,40 @@ fn choose_target(demands: [Demand], floor: Duty) -> (Duty, Cause) {
   }
 
   (target, set_by)
+}
+
+spec fn without_margins_or_delay(fan: Fan) -> Fan {
+  extra_zones = fan.extra_zones.map(zone => Zone { ..zone, margin: 0 })
+  Fan { ..fan, margin: 0, extra_zones, delay: 0 }
+}
+
+// This holds whatever either fan has held or counted so far.
+pub proof fn margins_and_delays_cost_no_cooling(
+  fan: Fan,
+  level: Level,
+  history: History,
+  plain_history: History,
+  readings: Map<Text, Reading>,
+) {
+  require has_no_empty_zone(fan), fan.floor <= level.low, history.fits(fan), plain_history.fits(fan)
+
+  claim plan(fan, level, history, readings).duty
+    >= plan(without_margins_or_delay(fan), level, plain_history, readings).duty
+
+  plain = without_margins_or_delay(fan)
+  planned = plan(fan, level, history, readings)
+  plainly = plan(plain, level, plain_history, readings)
+  zones = fan.zones()
+  plain_zones = plain.zones()
+  prove every number, zone in zones { identical(plain_zones[number], Zone { ..zone, margin: 0 }) }
+  prove is_blind(fan, readings) == is_blind(plain, readings)
+  if plainly.reason.set_by is :zone(number, sensor, held) {
+    prove demand_of(plain_zones[number], plain_history.held[number], readings)
+      == :asks(Request { duty: plainly.target, hottest_sensor: sensor, held })
+    prove is_hottest(held, plain_zones[number], readings)
+    prove is_hottest(held, zones[number], readings)
+    prove plainly.target == zones[number].curve.duty_at(held)
+  }
+
+  prove planned.target >= plainly.target
 }
