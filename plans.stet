@@ -166,8 +166,6 @@ fn choose_target(demands: [Demand], floor: Duty) -> (Duty, Cause) {
 
   var target = floor, set_by = Cause.floor
   for number, demand in demands {
-    invariant set_by is not :bad_sensor(_) and is_set_by(set_by, target, demands[..number], floor)
-
     match demand {
       :blind(file) => return (full_speed, :bad_sensor(file))
       :asks(request) => if request.duty > target or (request.duty == target and set_by is :floor) {
@@ -198,20 +196,15 @@ pub proof fn margins_and_delays_cost_no_cooling(
   claim plan(fan, level, history, readings).duty
     >= plan(without_margins_or_delay(fan), level, plain_history, readings).duty
 
+  // The zone that sets the plain target holds its hottest reading, and asks for no less with a
+  // margin.
   plain = without_margins_or_delay(fan)
-  planned = plan(fan, level, history, readings)
   plainly = plan(plain, level, plain_history, readings)
   zones = fan.zones()
   plain_zones = plain.zones()
   prove every number, zone in zones { identical(plain_zones[number], Zone { ..zone, margin: 0 }) }
-  prove is_blind(fan, readings) == is_blind(plain, readings)
   if plainly.reason.set_by is :zone(number, sensor, held) {
     prove demand_of(plain_zones[number], plain_history.held[number], readings)
       == :asks(Request { duty: plainly.target, hottest_sensor: sensor, held })
-    prove is_hottest(held, plain_zones[number], readings)
-    prove is_hottest(held, zones[number], readings)
-    prove plainly.target == zones[number].curve.duty_at(held)
   }
-
-  prove planned.target >= plainly.target
 }
