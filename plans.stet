@@ -86,6 +86,7 @@ pub fn plan(fan: Fan, level: Level, history: History, readings: Map<Text, Readin
   claim result.reason.is_delayed
     == (level.low == level.high and result.target < level.low and history.ticks_below < fan.delay)
   claim if result.reason.is_delayed { result.duty == level.low }
+  claim result.reason.is_delayed or result.duty <= max(result.target, level.high - fan.step)
 
   // Otherwise it goes all the way to the target, or else a whole step toward it.
   claim if not is_blind(fan, readings)
