@@ -94,14 +94,15 @@ test "the fan goes to full speed when its sensor stops" with fancurve {
 ```
 
 ## The demo
-demo/main.stet drives two fans, for as many ticks as you ask.
+demo/main.stet drives three fans, for as many ticks as you ask, and says what set each target. The
+rear fan has two zones with margins, and the side fan has a delay.
 
 ```sh
 stet build demo/main.stet -o tmp/demo
 mkdir -p tmp/tree/sensors tmp/tree/fans
 echo 60 >tmp/tree/sensors/cpu
 echo 22.5 >tmp/tree/sensors/inlet
-echo 100 | tee tmp/tree/fans/front >tmp/tree/fans/rear
+echo 100 | tee tmp/tree/fans/front tmp/tree/fans/rear >tmp/tree/fans/side
 tmp/demo tmp/tree 3
 ```
 

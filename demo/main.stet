@@ -1,7 +1,7 @@
 // demo ROOT TICKS
 //
-// Drives two fans in the tree at ROOT, with a tick each second, and prints what it does.
-import fancurve { Controller, Curve, Fan, Report, Sensor }
+// Drives three fans in the tree at ROOT, with a tick each second, and prints what it does.
+import fancurve { Controller, Curve, Fan, Report, Sensor, Zone }
 import grants
 import io
 import tasks
@@ -13,9 +13,21 @@ const sensors: List<Sensor> = [
 
 const curve: Curve = Curve([(30, 20), (50, 40), (70, 100)])
 
+// What's mild for a CPU is an emergency at the inlet.
+const inlet_curve: Curve = Curve([(20, 20), (40, 100)])
+
 const fans: List<Fan> = [
   Fan { file: "fans/front", watches: ["sensors/inlet"], curve, floor: 25, step: 10 },
-  Fan { file: "fans/rear", watches: ["sensors/cpu", "sensors/inlet"], curve, floor: 25, step: 20 },
+  Fan {
+    file: "fans/rear",
+    watches: ["sensors/cpu"],
+    curve,
+    margin: 2,
+    extra_zones: [Zone { watches: ["sensors/inlet"], curve: inlet_curve, margin: 0.5 }],
+    floor: 25,
+    step: 20,
+  },
+  Fan { file: "fans/side", watches: ["sensors/cpu"], curve, floor: 25, step: 10, delay: 1 },
 ]
 
 fn print_report(report: Report) {
@@ -27,6 +39,7 @@ fn print_report(report: Report) {
   })
 
   Console.print("{report.outcome}: {duties.join(", ")}")
+  for fan in report.fans { Console.print("  {fan.file}: {fan.reason}") }
 }
 
 fn main() -> u8 {

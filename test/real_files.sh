@@ -22,6 +22,7 @@ new_tree() {
   echo 22.5 >tree/sensors/inlet
   echo 100 >tree/fans/front
   echo 100 >tree/fans/rear
+  echo 100 >tree/fans/side
 }
 
 same() {
@@ -39,7 +40,16 @@ new_tree
 chmod 664 tree/fans/front
 tick "applied: fans/front 90 (target 25), fans/rear 80 (target 70)" "90 80"
 same "$(ls -l tree/fans/front | cut -c 1-10)" "-rw-rw-r--"
-same "$(ls -A tree/fans | tr '\n' ' ')" "front rear "
+same "$(ls -A tree/fans | tr '\n' ' ')" "front rear side "
+
+# The inlet's zone outbids the CPU's, and the side fan slows once its delay has passed.
+new_tree
+echo 45 >tree/sensors/cpu
+echo 35 >tree/sensors/inlet
+./demo tree 2 >printed
+same "$(sed -n 3p printed)" \
+  "  fans/rear: the target was set by zone 1, held at 35 degrees, whose hottest sensor is sensors/inlet"
+same "$(cat tree/fans/rear) $(cat tree/fans/side)" "80 90"
 
 new_tree
 touch -t 200001010000 tree/sensors/cpu
@@ -73,7 +83,7 @@ tick "applied" "90 80"
 sed -i.old 's|"fans/rear"|"fans/cpu"|' src/main.stet
 stet build --dev -o demo
 new_tree
-mv tree/fans/front tree/sensors
+mv tree/fans/front tree/fans/side tree/sensors
 rm -r tree/fans
 ln -s sensors tree/fans
 same "$(./demo tree 1 | head -n 1)" \
