@@ -1,7 +1,7 @@
 # fancurve
 A Stet package for fan controllers whose sensors and fans are files in a folder. Each tick reads the
-sensor files, works out each fan's target from the hottest sensor that it watches, steps toward that
-target, and writes the duty files. A fan with a stale or unreadable sensor goes to full speed at
+sensor files, works out each fan's target from the hottest sensor in each of its zones, steps toward
+that target, and writes the duty files. A fan with a stale or unreadable sensor goes to full speed at
 once. If a write fails, the fans already written are restored.
 
 ## Using it
@@ -59,7 +59,7 @@ returns a report:
 |-|-|
 | `outcome` | `:applied`, `:rolled_back`, or `:partly_applied` if a restore failed too |
 | `readings` | For each sensor's file, `:fresh(temperature)`, `:stale(temperature, age)`, `:garbled` or `:unreadable(reason)` |
-| `fans` | Each fan's `file`, its `target`, and the duty that's `written` there now. That's none if a failed write left it in doubt |
+| `fans` | Each fan's `file`, its `target`, the `reason` for that, and the duty that's `written` there now. That's none if a failed write left it in doubt |
 | `problems` | Each bad sensor, failed write and failed restore. They print as sentences |
 
 **Watch the problems.** A tick is all or nothing, so while one duty file can't be written, no fan
@@ -73,6 +73,44 @@ reading that went stale meanwhile is read again, and that read can hang too. Kee
 **A tick that's canceled, or misses a deadline, has 5 s to roll back.** If your disk may need longer
 to write every fan, keep the tick from being cut short, with
 `tasks.uncanceled(10m, () => controller.tick())`.
+
+## Zones, margins and delays
+45 degrees is mild for a CPU and an emergency at an inlet, so a fan can have a zone for each. Its own
+`watches`, `curve` and `margin` are its zone 0, and its `extra_zones` are numbered from 1. Its target
+is the most that any zone asks for, or its floor if that's higher. Import `Zone`, and list every
+zone's sensors in the `Controller`.
+
+```stet
+const rear: Fan = Fan {
+  file: "fans/rear",
+  watches: ["sensors/cpu"],
+  curve: Curve([(30, 20), (50, 40), (70, 100)]),
+  margin: 2,
+  extra_zones: [
+    Zone { watches: ["sensors/inlet"], curve: Curve([(20, 20), (40, 100)]), margin: 0.5 },
+  ],
+  floor: 25,
+  step: 10,
+  delay: 3,
+}
+```
+
+A margin and a delay both stop a fan from hunting, and both are 0 if you leave them out.
+
+- **A margin** is in degrees. A zone holds the highest reading that it has had, and lets that fall
+  only enough to stay within the margin of its hottest sensor. So while the CPU wobbles between 59
+  and 61, zone 0 above goes on asking for the duty at 61.
+- **A delay** is in ticks. The fan above keeps its duty for 3 ticks in a row whose target is lower,
+  and steps down from the fourth. Speeding up is never delayed.
+
+Each fan's `reason` in the report has two fields. `is_delayed` says whether the delay kept it from
+slowing, and `set_by` is `:bad_sensor(file)`, `:zone(number, hottest_sensor, held_temperature)` or
+`:floor`. In a tick that fails, they say what it aimed for. `"{fan.reason}"` is a sentence, such as:
+
+> the target was set by zone 0, held at 61 degrees, whose hottest sensor is sensors/cpu, and the
+> delay kept the fan from slowing
+
+NOTES.md has the exact rules.
 
 ## Testing your controller
 A test that says `with fancurve` gets a fake tree, whose helpers are in fancurve.fakes.
@@ -116,15 +154,28 @@ writes fail.
   `max_age` of a time that the clock gave after all of the tick's reads.
 
 **Duties**
-- If a fan's sensors are all fresh, its target is what its curve gives for the hottest, or its floor
-  if that's higher. A tick that applies moves it there, or a whole step toward there, unless an
-  earlier failed restore left its duty in doubt.
-- A tick that applies leaves a fan at 100 if it watches a sensor that's stale, garbled or unreadable.
+- If a fan's sensors are all fresh, each zone asks for the higher of its curve's duties at its held
+  temperature and at its hottest reading. The target is the highest of those, or the floor if that's
+  higher. A tick that applies moves the fan there, or a whole step toward there, unless it's delayed
+  or an earlier failed restore left its duty in doubt.
+- A tick that applies leaves a fan at 100 if a sensor in any of its zones is stale, garbled or
+  unreadable.
 - No write, even in a tick that fails, is below the fan's floor, above 100, or more than a step below
   any duty that the fan may have had when the tick began.
 - Nor is one more than a step above, with two exceptions. A fan with a bad sensor may get 100. And
   if such a jump couldn't be undone and is still in doubt, the fan may get 100 or a step less, even
   if the jump never reached its file.
+
+**Zones, margins and delays**
+- From the same duty and readings, a fan gets at least the duty that it would get with no margins and
+  no delay, whatever it has held or counted so far.
+- Each zone's held temperature starts, rises, falls and is forgotten as NOTES.md says, whatever the
+  fan's other zones do. It's never below the hottest reading, or more than the margin above it.
+- A fan is delayed just in the first `delay` ticks in a row whose target is below its duty, and never
+  while that duty is in doubt. It then keeps its duty.
+- A tick that doesn't apply leaves every held temperature and every count as it was.
+- The report says whether each fan was delayed, and names the bad sensor, the zone or the floor that
+  set its target, with ties settled as NOTES.md says.
 
 **Failed writes**
 - A tick applies exactly when all of its writes work, and it isn't found to be canceled before one.
@@ -161,7 +212,8 @@ These are only tested, against a plain model, on a simulated disk that fails, an
 - that looking files up shows which are the same, even while a sensor is being replaced
 - that a rollback's writes get through for 5 s after a cancel or a deadline
 - that a power cut leaves each duty file with its old duty or its new one
-- the order and the wording of the problems, and which error `Curve` or `Controller` fails with
+- the order of the problems, the wording of problems and reasons, and which error `Curve` or
+  `Controller` fails with
 
-The ranges of a duty, a step and a temperature are checked at run time, where your code makes one
-from a number that the compiler can't bound.
+The ranges of a duty, a step, a temperature, a margin and a delay are checked at run time, where your
+code makes one from a number that the compiler can't bound.
