@@ -5,8 +5,8 @@ There are none.
 
 ## Rules that must always hold
 1. In a tick that applies, a fan with a stale or unreadable sensor in any zone goes to full speed.
-2. Otherwise a fan moves toward the highest duty that any of its zones asks for, unless its delay
-   keeps it from slowing, and never by more than its step in one tick.
+2. Otherwise a fan moves toward the highest duty that any of its zones asks for, or its floor if
+   that's higher, unless its delay keeps it from slowing. It never moves by more than its step.
 3. No fan is ever set below its floor or above 100.
 4. A tick changes all the fans or none. If a write fails, the fans already written get their
    previous duties back, and one that can't is named in the report.

@@ -95,7 +95,7 @@ const rear: Fan = Fan {
 }
 ```
 
-A margin and a delay both stop a fan from hunting, and both are 0 if you leave them out.
+A margin and a delay both stop a fan from hunting. Each is 0 by default, and can't be negative.
 
 - **A margin** is in degrees. A zone holds the highest reading that it has had, and lets that fall
   only enough to stay within the margin of its hottest sensor. So while the CPU wobbles between 59
@@ -171,8 +171,8 @@ writes fail.
   no delay, whatever it has held or counted so far.
 - Each zone's held temperature starts, rises, falls and is forgotten as NOTES.md says, whatever the
   fan's other zones do. It's never below the hottest reading, or more than the margin above it.
-- A fan is delayed just in the first `delay` ticks in a row whose target is below its duty, and never
-  while that duty is in doubt. It then keeps its duty.
+- A fan is delayed just in the first `delay` ticks in a row whose target is below its duty, and then
+  keeps that duty. It's never delayed while its duty is in doubt.
 - A tick that doesn't apply leaves every held temperature and every count as it was.
 - The report says whether each fan was delayed, and names the bad sensor, the zone or the floor that
   set its target, with ties settled as NOTES.md says.
