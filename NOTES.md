@@ -1,20 +1,28 @@
 # Notes
 
 ## Open questions about the spec
-There are none.
+The ticket says that a pinned fan goes to its pin and stays there. In three cases that would break a
+rule below, so the rule is kept. Is each of these what you want?
+- **A bad sensor.** A pinned fan still goes to full speed (rule 1), which spoils a noise measurement.
+- **A pin that's more than a step away.** The fan takes several ticks to get there (rule 2).
+- **A pin below the floor.** It's accepted, and the fan runs at its floor (rule 3). It could be
+  refused instead.
 
 ## Rules that must always hold
-1. In a tick that applies, a fan with a stale or unreadable sensor in any zone goes to full speed.
-2. Otherwise a fan moves toward the highest duty that any of its zones asks for, or its floor if
-   that's higher, unless its delay keeps it from slowing. It never moves by more than its step.
-3. No fan is ever set below its floor or above 100.
+1. In a tick that applies, a fan with a stale or unreadable sensor in any zone goes to full speed,
+   even if it's pinned.
+2. Otherwise a fan moves toward its target, unless its delay keeps it from slowing. That's its pin if
+   it has one, or else the highest duty that any of its zones asks for, and its floor if that's
+   higher. It never moves by more than its step.
+3. No fan is ever set below its floor or above 100, even by a pin.
 4. A tick changes all the fans or none. If a write fails, the fans already written get their
    previous duties back, and one that can't is named in the report.
 5. Only sensor files are read, and only duty files are written. A duty file that's found to be a
    sensor or another fan, under any name, isn't written.
 6. The report tells the truth about what was read, what was written and what went wrong.
-7. Margins and delays never cost cooling. From the same duty and readings, a fan gets at least the
-   duty that it would get without them.
+7. Margins and delays never cost cooling. From the same duty, pin and readings, a fan gets at least
+   the duty that it would get without them.
+8. Pinning one fan changes no other fan's target or duty.
 
 ## Other rules
 ### Zones, margins and delays
@@ -26,17 +34,30 @@ There are none.
 - A zone asks for the higher of its curve's duties at the held temperature and at the hottest reading.
 - A zone with a bad sensor forgets its held temperature, and starts afresh once all its sensors are
   good. The fan's other zones go on following their readings.
-- A fan counts the ticks in a row in which its target is below the duty that it began the tick with.
-  With a delay of N, it keeps its duty in the first N of those, and steps down in each later one. Any
-  other tick resets the count.
+- A fan counts the ticks in a row in which it isn't pinned, and its target is below the duty that it
+  began the tick with. With a delay of N, it keeps its duty in the first N of those, and steps down in
+  each later one. Any other tick resets the count.
 - Speeding up is never delayed, and nor is a fan whose duty is in doubt. Such a tick still counts if
   the target is below the higher of the duties that the fan may have.
 - A tick that doesn't apply, even one that's partly applied, leaves every held temperature and every
   count as it was. Its report gives the target, the reason and the delay that it aimed for.
 - The report names what set each target. That's the first bad sensor, by zone and then in the zone's
-  order. Otherwise it's the zone that asks for most, with its hottest sensor and its held temperature,
-  or the floor if that's above what every zone asks for. Ties go to the lowest zone, and to the sensor
-  that it lists first.
+  order. Otherwise, for a fan with no pin, it's the zone that asks for most, with its hottest sensor
+  and its held temperature, or the floor if that's above what every zone asks for. Ties go to the
+  lowest zone, and to the sensor that it lists first.
+
+### Pins
+- A fan is pinned and released by its file, spelled as it was listed. Any other name is refused, with
+  an error that names it, and changes nothing.
+- Pinning and releasing touch no file, and take effect in the next tick. A pin lasts until it's
+  replaced or released, even through a bad sensor or a tick that fails. Releasing a fan that isn't
+  pinned does nothing. A new controller has no pins.
+- A pinned fan whose sensors are good has its pin as its target, set by the pin. If the pin is below
+  the floor, its target is the floor, set by the floor, whatever its zones ask for.
+- A pinned fan is never delayed, and a tick that applies while it's pinned resets its count. A pin
+  that's released before such a tick leaves the count as it was.
+- A pinned fan's zones go on following their readings, so once it's released it carries on from their
+  held temperatures.
 
 ### Starting and failing
 - Duty files are never read. The first tick steps from each `initial_duty`, and restores it if it
