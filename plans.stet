@@ -18,8 +18,8 @@ pub fn Level.known(self) -> Duty? {
 // What a fan carries over from the ticks that applied.
 pub data History {
   held: List<Celsius?>,  // for each zone, and none until all of its sensors are good
-  // The ticks in a row whose target was below the duty. It stops at the fan's delay, since a higher
-  // count would change nothing.
+  // The ticks in a row with no pin and a target below the duty. It stops at the fan's delay, since
+  // a higher count would change nothing.
   ticks_below: Delay = 0,
 }
 
@@ -38,14 +38,20 @@ pub spec fn is_blind(fan: Fan, readings: Map<Text, Reading>) -> Bool {
   any zone in fan.zones() { has_bad_sensor(zone, readings) }
 }
 
-pub fn plan(fan: Fan, level: Level, history: History, readings: Map<Text, Reading>) -> Plan {
+pub fn plan(
+  fan: Fan,
+  pin: Duty?,
+  level: Level,
+  history: History,
+  readings: Map<Text, Reading>,
+) -> Plan {
   proved require has_no_empty_zone(fan), fan.floor <= level.low, history.fits(fan)
 
   claim result.history.fits(fan)
   claim fan.floor <= result.duty and fan.floor <= result.target
   claim if is_blind(fan, readings) { result.target == 100 and result.duty == 100 }
 
-  // Each zone keeps its own held temperature, whatever the others ask for.
+  // Each zone keeps its own held temperature, whatever the others or a pin ask for.
   claim every number, zone in fan.zones() {
     match demand_of(zone, history.held[number], readings) {
       :blind(_) => result.history.held[number] is none
@@ -53,26 +59,32 @@ pub fn plan(fan: Fan, level: Level, history: History, readings: Map<Text, Readin
     }
   }
 
-  // The target is the most that a zone or the floor asks for, and the reason names what set it.
+  // The target is the most that the floor and the pin ask for, or the floor and the zones if
+  // there's no pin. The reason names what set it.
   claim (result.reason.set_by is :bad_sensor(_)) == is_blind(fan, readings)
   claim is_set_by(
     result.reason.set_by,
     result.target,
     demands_of(fan, history, readings),
     fan.floor,
+    pin,
   )
 
-  // Whatever is held, no zone gets less than its curve gives for its hottest reading.
+  claim if pin is some(pinned) and not is_blind(fan, readings) {
+    result.target == max(fan.floor, pinned)
+  }
+
+  // Whatever is held, only a pin gives a zone less than its curve does for its hottest reading.
   claim every zone in fan.zones() {
     every temperature: Celsius {
-      if is_hottest(temperature, zone, readings) {
+      if pin is none and is_hottest(temperature, zone, readings) {
         result.target >= zone.curve.duty_at(temperature)
       }
     }
   }
 
-  // A fan with one zone and no margin just follows its curve.
-  claim if fan.extra_zones.is_empty() and fan.margin == 0 {
+  // A fan with one zone, no margin and no pin just follows its curve.
+  claim if pin is none and fan.extra_zones.is_empty() and fan.margin == 0 {
     every temperature: Celsius {
       if is_hottest(temperature, fan.zones()[0], readings) {
         result.target == max(fan.floor, fan.curve.duty_at(temperature))
@@ -80,11 +92,20 @@ pub fn plan(fan: Fan, level: Level, history: History, readings: Map<Text, Readin
     }
   }
 
-  // It keeps its duty in the first `delay` ticks that would slow it, unless that duty is in doubt.
+  // It keeps its duty in the first `delay` ticks that would slow it, unless that duty is in doubt
+  // or it's pinned.
   claim result.history.ticks_below
-    == if result.target < level.high { min(history.ticks_below + 1, fan.delay) } else { 0 }
+    == if pin is none and result.target < level.high {
+      min(history.ticks_below + 1, fan.delay)
+    } else {
+      0
+    }
+
   claim result.reason.is_delayed
-    == (level.low == level.high and result.target < level.low and history.ticks_below < fan.delay)
+    == (pin is none
+      and level.low == level.high
+      and result.target < level.low
+      and history.ticks_below < fan.delay)
   claim if result.reason.is_delayed { result.duty == level.low }
   claim result.reason.is_delayed or result.duty <= max(result.target, level.high - fan.step)
 
@@ -102,16 +123,23 @@ pub fn plan(fan: Fan, level: Level, history: History, readings: Map<Text, Readin
     result.duty <= level.low + fan.step
   }
 
-  // A fan that's too slow for its temperature is never slowed further.
+  // A fan that's too slow for its target is never slowed further.
   claim result.duty >= min(result.target, level.low)
 
   demands = demands_of(fan, history, readings)
-  (target, set_by) = choose_target(demands, fan.floor)
+  (target, set_by) = choose_target(demands, fan.floor, pin)
 
   // If the duty is in doubt, the higher one counts as the duty that the tick began with.
-  is_below = target < level.high
-  is_waiting = is_below and history.ticks_below < fan.delay
-  ticks_below = if is_waiting { history.ticks_below + 1 } else if is_below { fan.delay } else { 0 }
+  is_counted = pin is none and target < level.high
+  is_waiting = is_counted and history.ticks_below < fan.delay
+  ticks_below = if is_waiting {
+    history.ticks_below + 1
+  } else if is_counted {
+    fan.delay
+  } else {
+    0
+  }
+
   is_delayed = is_waiting and level.known() is not none
 
   duty = if set_by is :bad_sensor(_) {
@@ -143,27 +171,31 @@ fn demands_of(fan: Fan, history: History, readings: Map<Text, Reading>) -> List<
   List.filled_by(zones.size, at => demand_of(zones[at], history.held[at], readings))
 }
 
-// The first bad sensor comes before all else. A zone wins a tie with the floor, or with a later
-// zone.
-spec fn is_set_by(cause: Cause, target: Duty, demands: [Demand], floor: Duty) -> Bool {
+// The first bad sensor comes before all else, and a pin takes the place of the zones. A pin or a
+// zone wins a tie with the floor, and a zone wins one with a later zone.
+spec fn is_set_by(cause: Cause, target: Duty, demands: [Demand], floor: Duty, pin: Duty?) -> Bool {
   match cause {
     :bad_sensor(file) => target == 100 and any number, demand in demands {
       demand == :blind(file) and every earlier in 0..number { demands[earlier] is :asks(_) }
     }
-    :zone(number, hottest_sensor, held) => number < demands.size
+    :zone(number, hottest_sensor, held) => pin is none
+      and number < demands.size
       and demands[number] == :asks(Request { duty: target, hottest_sensor, held })
       and floor <= target
       and every other, demand in demands {
         demand is :asks(request)
           and (request.duty < target or (request.duty == target and number <= other))
       }
-    :floor => target == floor
-      and every demand in demands { demand is :asks(request) and request.duty < floor }
+    :floor => target == floor and match pin {
+      none => every demand in demands { demand is :asks(request) and request.duty < floor }
+      some(pinned) => pinned < floor and every demand in demands { demand is :asks(_) }
+    }
+    :pin => pin == target and floor <= target and every demand in demands { demand is :asks(_) }
   }
 }
 
-fn choose_target(demands: [Demand], floor: Duty) -> (Duty, Cause) {
-  claim is_set_by(result.1, result.0, demands, floor)
+fn choose_target(demands: [Demand], floor: Duty, pin: Duty?) -> (Duty, Cause) {
+  claim is_set_by(result.1, result.0, demands, floor, pin)
 
   var target = floor, set_by = Cause.floor
   for number, demand in demands {
@@ -176,7 +208,11 @@ fn choose_target(demands: [Demand], floor: Duty) -> (Duty, Cause) {
     }
   }
 
-  (target, set_by)
+  match pin {
+    none => (target, set_by)
+    some(pinned) if pinned < floor => (floor, :floor)
+    some(pinned) => (pinned, :pin)
+  }
 }
 
 spec fn without_margins_or_delay(fan: Fan) -> Fan {
@@ -187,6 +223,7 @@ spec fn without_margins_or_delay(fan: Fan) -> Fan {
 // This holds whatever either fan has held or counted so far.
 pub proof fn margins_and_delays_cost_no_cooling(
   fan: Fan,
+  pin: Duty?,
   level: Level,
   history: History,
   plain_history: History,
@@ -194,13 +231,13 @@ pub proof fn margins_and_delays_cost_no_cooling(
 ) {
   require has_no_empty_zone(fan), fan.floor <= level.low, history.fits(fan), plain_history.fits(fan)
 
-  claim plan(fan, level, history, readings).duty
-    >= plan(without_margins_or_delay(fan), level, plain_history, readings).duty
+  claim plan(fan, pin, level, history, readings).duty
+    >= plan(without_margins_or_delay(fan), pin, level, plain_history, readings).duty
 
   // The zone that sets the plain target holds its hottest reading, and asks for no less with a
   // margin.
   plain = without_margins_or_delay(fan)
-  plainly = plan(plain, level, plain_history, readings)
+  plainly = plan(plain, pin, level, plain_history, readings)
   zones = fan.zones()
   plain_zones = plain.zones()
   prove every number, zone in zones { identical(plain_zones[number], Zone { ..zone, margin: 0 }) }

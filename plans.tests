@@ -3,10 +3,10 @@ import ./samples { fan }
 
 // The fan has a floor of 20 and a step of 10, and its curve gives one percent for each degree.
 // Returns its target and its duty.
-fn plan_for(level: Level, cpu: Reading, gpu: Reading) -> (Duty, Duty) {
+fn plan_for(level: Level, cpu: Reading, gpu: Reading, pin: Duty? = none) -> (Duty, Duty) {
   readings = Map<Text, Reading>.of_pairs([("cpu", cpu), ("gpu", gpu), ("unwatched", :garbled)])
   watcher = fan("fan", ["cpu", "gpu"])
-  planned = plan(watcher, level, History(watcher), readings)
+  planned = plan(watcher, pin, level, History(watcher), readings)
   (planned.target, planned.duty)
 }
 
@@ -50,7 +50,7 @@ fn cause_of(a: Reading, b: Reading, c: Reading, d: Reading, e: Reading) -> Cause
 
   readings = Map<Text, Reading>.of_pairs([("a", a), ("b", b), ("c", c), ("d", d), ("e", e)])
   zoned = Fan { ..first, extra_zones }
-  plan(zoned, Level.exactly(50), History(zoned), readings).reason.set_by
+  plan(zoned, none, Level.exactly(50), History(zoned), readings).reason.set_by
 }
 
 test cause_of {
@@ -65,10 +65,10 @@ test cause_of {
 }
 
 // The fan has a delay of 2, and has counted one tick.
-fn delayed_plan(level: Level, cpu: Celsius) -> Plan {
+fn delayed_plan(level: Level, cpu: Celsius, pin: Duty? = none) -> Plan {
   readings = Map<Text, Reading>.of_pairs([("cpu", :fresh(cpu))])
   history = History { held: [none], ticks_below: 1 }
-  plan(Fan { ..fan("fan", ["cpu"]), delay: 2 }, level, history, readings)
+  plan(Fan { ..fan("fan", ["cpu"]), delay: 2 }, pin, level, history, readings)
 }
 
 test "a fan whose duty is in doubt isn't delayed, and the tick counts by its higher duty" {
@@ -76,4 +76,33 @@ test "a fan whose duty is in doubt isn't delayed, and the tick counts by its hig
   planned = delayed_plan(Level { low: 50, high: 56 }, Celsius(cpu))
   expect planned.duty == duty and not planned.reason.is_delayed
   expect planned.history.ticks_below == ticks_below
+}
+
+test "a pin sets the target whatever the zones ask for, and is approached a step at a time" {
+  cpu: Reading = each(:fresh(0), :fresh(50), :fresh(120))
+  expect plan_for(Level.exactly(50), cpu, :fresh(0), pin: 45) == (45, 45)
+  expect plan_for(Level.exactly(50), cpu, :fresh(0), pin: 100) == (100, 60)
+  expect plan_for(Level.exactly(50), cpu, :fresh(0), pin: 20) == (20, 40)
+}
+
+test "a pinned fan that may be at either of two duties stays within a step of both" {
+  expect plan_for(Level { low: 50, high: 56 }, :fresh(50), :fresh(0), pin: 90).1 == 60
+  expect plan_for(Level { low: 50, high: 56 }, :fresh(50), :fresh(0), pin: 20).1 == 46
+}
+
+test "one bad sensor means full speed at once, even for a pinned fan" {
+  bad: Reading = each(:stale(20, 1m), :garbled, :unreadable(:missing))
+  expect plan_for(Level.exactly(20), :fresh(20), bad, pin: Duty(each(0, 20, 50))) == (100, 100)
+}
+
+test "the floor sets the target just if the pin is below it" {
+  (pin, cause) = each((0, Cause.floor), (19, Cause.floor), (20, Cause.pin))
+  planned = delayed_plan(Level.exactly(24), 90, Duty(pin))
+  expect planned.target == 20 and planned.duty == 20 and planned.reason.set_by == cause
+}
+
+test "a pinned fan isn't delayed, and its count is reset while its zone goes on" {
+  planned = delayed_plan(Level.exactly(50), 30, pin: Duty(each(0, 40)))
+  expect planned.duty == 40 and not planned.reason.is_delayed
+  expect planned.history == History { held: [30], ticks_below: 0 }
 }

@@ -30,6 +30,7 @@ pub type Cause =
   | bad_sensor(Text)
   | zone(Size, Text, Celsius)  // its number, its hottest sensor and its held temperature
   | floor
+  | pin
 
 pub Reason is Shown {
   fn text(self) -> Text {
@@ -47,6 +48,7 @@ pub Cause is Shown {
         "zone {number}, held at {degrees} degrees, whose hottest sensor is {file}"
       }
       :floor => "the floor"
+      :pin => "the pin"
     }
   }
 }

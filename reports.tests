@@ -13,6 +13,7 @@ fn sentence(set_by: Cause, is_delayed: Bool = false) -> Text { "{Reason { set_by
 
 test "a reason prints as a sentence" {
   expect sentence(:floor) == "the target was set by the floor"
+  expect sentence(:pin) == "the target was set by the pin"
   expect sentence(:bad_sensor("inlet")) == "the target was set by the bad sensor inlet"
   expect sentence(:zone(1, "inlet", 30))
     == "the target was set by zone 1, held at 30 degrees, whose hottest sensor is inlet"

@@ -79,7 +79,7 @@ pub fn run_tick(
   claim (result.outcome is :applied) == (all_writes_worked() and not was_canceled())
   claim result.fans.size == layout.fans.size
   claim every at, fan in layout.fans {
-    planned = plan(fan, (old levels)[at], (old histories)[at], result.readings)
+    planned = plan(fan, none, (old levels)[at], (old histories)[at], result.readings)
     result.fans[at].file == fan.file
       and result.fans[at].target == planned.target
       and result.fans[at].reason == planned.reason
@@ -149,7 +149,7 @@ pub fn run_tick(
 
   fans = layout.fans
   readings = read_all(root.readable, layout.sensors)
-  plans = List.filled_by(fans.size, at => plan(fans[at], levels[at], histories[at], readings))
+  plans = List.filled_by(fans.size, at => plan(fans[at], none, levels[at], histories[at], readings))
   changes = List.filled_by(fans.size, at => Change {
     file: fans[at].file,
     before: levels[at],
