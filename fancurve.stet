@@ -39,14 +39,23 @@ pub type Outcome = reports.Outcome
 pub type Problem = reports.Problem
 pub type Reading = sensors.Reading
 
+// The name that was given to `pin` or `release`, which isn't the file of any of the fans.
+pub data UnknownFan { file: Text }
+
+pub UnknownFan is Shown {
+  fn text(self) -> Text { "\"{@file}\" isn't one of the fans" }
+}
+
 // Duty files are never read, so `levels` remembers what each fan's file holds.
 pub unique type Controller {
   root: grants.Writable,
   layout: Layout,
+  pins: List<Duty?>,
   levels: List<Level>,
   histories: List<History>,
 }
   claim levels_fit(@layout.fans, @levels) and histories_fit(@layout.fans, @histories)
+  claim @pins.size == @layout.fans.size
 
 // Checks that the sensors and fans fit together. It doesn't touch any file.
 pub fn Controller.new(take root: grants.Writable, sensors: [Sensor], fans: [Fan]) -> Controller
@@ -66,10 +75,30 @@ pub fn Controller.new(take root: grants.Writable, sensors: [Sensor], fans: [Fan]
     }
   }
 
+  claim if succeeds {
+    every pin in result.pins { pin is none }
+  }
+
   layout = Layout(sensors, fans)
+  pins = List<Duty?>.filled(layout.fans.size, none)
   levels = layout.fans.map(fan => Level.exactly(fan.initial_duty))
   histories = layout.fans.map(fan => History(fan))
-  Controller { root, layout, levels, histories }
+  Controller { root, layout, pins, levels, histories }
+}
+
+// From the next tick until it's released, the fan's target is `duty`, whatever its zones ask for.
+// Its step and its floor still apply, and a bad sensor still sends it to full speed.
+pub fn Controller.pin(edit self, file: Str, duty: Duty) fails UnknownFan uses nothing {
+  @pins[@position_of(file)] = duty
+}
+
+// Hands the fan back to its zones from the next tick. It does nothing if the fan isn't pinned.
+pub fn Controller.release(edit self, file: Str) fails UnknownFan uses nothing {
+  @pins[@position_of(file)] = none
+}
+
+fn Controller.position_of(self, file: Str) -> Size fails UnknownFan {
+  @layout.fans.find_where(fan => fan.file == file) else fail UnknownFan { file }
 }
 
 // Reads every sensor, and moves every fan toward its target. It never fails, so that a control loop
@@ -77,17 +106,18 @@ pub fn Controller.new(take root: grants.Writable, sensors: [Sensor], fans: [Fan]
 pub fn Controller.tick(edit self) -> Report uses Clock, files, tasks {
   // It's one call of `run_tick`, on the state that the last one left, and its report is passed on.
   claim run_tick.calls.size == 1
-  claim before run_tick(_, layout, levels, histories) {
+  claim before run_tick(_, layout, pins, levels, histories) {
     identical(layout, (old self).layout)
+      and pins == (old self).pins
       and levels == (old self).levels
       and histories == (old self).histories
   }
 
-  claim every run_tick(_, _, levels, histories) returned report {
+  claim every run_tick(_, _, _, levels, histories) returned report {
     levels == @levels and histories == @histories and identical(report, result)
   }
 
-  claim identical(@layout, old @layout)
+  claim identical(@layout, old @layout) and @pins == old @pins
 
   // What reaches the disk is the reads of sensor files, and the saves of duty files that were
   // cleared.
@@ -103,6 +133,6 @@ pub fn Controller.tick(edit self) -> Report uses Clock, files, tasks {
 
   refusals = find_refusals(@root.readable, @layout)
   with Sensors = (SensorFiles {}), Duties = (DutyFiles { refusals }) {
-    run_tick(@root, @layout, edit @levels, edit @histories)
+    run_tick(@root, @layout, @pins, edit @levels, edit @histories)
   }
 }

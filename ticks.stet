@@ -1,5 +1,6 @@
 // Runs a tick: reads the sensors, plans each fan's duty, and writes the duties.
 import grants
+import ./curves { Duty }
 import ./duties { Duties }
 import ./layouts { Fan, Layout, is_sensor }
 import ./plans { History, Level, is_blind, plan }
@@ -30,10 +31,12 @@ pub spec fn is_jump_in_doubt(fan: Fan, level: Level) -> Bool { level.high - leve
 pub fn run_tick(
   root: grants.Writable,
   layout: Layout,
+  pins: [Duty?],
   edit levels: List<Level>,
   edit histories: List<History>,
 ) -> Report {
   proved require levels_fit(layout.fans, levels), histories_fit(layout.fans, histories)
+  proved require pins.size == layout.fans.size
 
   claim levels_fit(layout.fans, levels) and histories_fit(layout.fans, histories)
 
@@ -79,7 +82,7 @@ pub fn run_tick(
   claim (result.outcome is :applied) == (all_writes_worked() and not was_canceled())
   claim result.fans.size == layout.fans.size
   claim every at, fan in layout.fans {
-    planned = plan(fan, none, (old levels)[at], (old histories)[at], result.readings)
+    planned = plan(fan, pins[at], (old levels)[at], (old histories)[at], result.readings)
     result.fans[at].file == fan.file
       and result.fans[at].target == planned.target
       and result.fans[at].reason == planned.reason
@@ -149,7 +152,8 @@ pub fn run_tick(
 
   fans = layout.fans
   readings = read_all(root.readable, layout.sensors)
-  plans = List.filled_by(fans.size, at => plan(fans[at], none, levels[at], histories[at], readings))
+  plans =
+    List.filled_by(fans.size, at => plan(fans[at], pins[at], levels[at], histories[at], readings))
   changes = List.filled_by(fans.size, at => Change {
     file: fans[at].file,
     before: levels[at],

@@ -16,6 +16,7 @@ table Weather | contents: Str {
 
 // What a controller keeps between ticks.
 data State {
+  pins: List<Duty?> = [none, none],
   levels: List<Level> = [Level.exactly(50), Level.exactly(50)],
   histories: List<History> = fans.map(each => History(each)),
 }
@@ -27,6 +28,7 @@ fn tick(edit state: State, weather: Weather, fates: [Fate]) -> Report {
   run_tick(
     grants.fake_folder(),
     Layout([sensor("cpu")], fans),
+    state.pins,
     edit state.levels,
     edit state.histories,
   )
