@@ -71,11 +71,13 @@ test "a tick that fails leaves the histories as they were, even if it's partly a
   expect report.outcome is not :applied and state.histories == before
 }
 
-type Ticks = List<(Weather, [Fate; 4])> where it.size <= 8
+// Each tick's weather, its fans' pins, and what becomes of its writes.
+type Ticks = List<(Weather, [Duty?; 2], [Fate; 4])> where it.size <= 8
 
 test "over any run of failing ticks, no fan jumps and each report is true" (ticks: Ticks) {
   var state = State {}, may_have_jumped = [false, false], in_doubt = [false, false]
-  for (weather, fates) in ticks {
+  for (weather, pins, fates) in ticks {
+    state.pins = copy pins[..]
     before = Duties.files.values()
     report = tick(edit state, weather, fates)
     for at, each in fans {

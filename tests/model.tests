@@ -13,6 +13,8 @@ type Event =
   | garble(Probe)
   | unplug(Probe)
   | jam(Position)
+  | pin(Position, Duty)
+  | release(Position)
   | repair
   | wait
 
@@ -81,6 +83,7 @@ data Model {
   duties: List<Int> = [50, 50, 50, 50],
   held: Map<(Text, Int), Int> = Map(),  // by fan and zone
   counts: List<Int> = [0, 0, 0, 0],
+  pins: Map<Text, Int> = Map(),
 }
 
 fn Model.is_usable(self, sensor: Str) -> Bool {
@@ -116,6 +119,7 @@ fn Model.target(edit self, of: Fan) -> (Int, Cause) {
     if not @is_usable(sensor) { return (100, :bad_sensor(sensor)) }
   }
 
+  if @pins.get(of.file) is some(pin) { candidates = [(pin, :pin)] }
   candidates.push((of.floor, :floor))
   candidates.sorted_by(((duty, _)) => -duty)[0]
 }
@@ -126,6 +130,7 @@ fn Model.tick(edit self) -> (fancurve.Outcome, List<(Int, Reason)>) {
   for at, each in fans {
     (target, set_by) = next.target(each)
     next.counts[at] = if target < @duties[at] { @counts[at] + 1 } else { 0 }
+    if @pins.has(each.file) { next.counts[at] = 0 }
     is_delayed = 1 <= next.counts[at] <= each.delay
     aims.push((target, Reason { set_by, is_delayed }))
 
@@ -139,8 +144,8 @@ fn Model.tick(edit self) -> (fancurve.Outcome, List<(Int, Reason)>) {
   (:applied, aims)
 }
 
-// Makes the same thing happen to the model and to the tree.
-fn happen(event: Event, edit model: Model) {
+// Makes the same thing happen to the model, and to the tree or the controller.
+fn happen(event: Event, edit model: Model, edit controller: Controller) {
   match event {
     :measure(probe, degrees) => {
       fancurve.set_temperature(probe.name, Celsius(degrees))
@@ -153,6 +158,14 @@ fn happen(event: Event, edit model: Model) {
     }
     :unplug(probe) => if model.broken.add(probe.name) { fancurve.break_file(probe.name) }
     :jam(position) => if model.broken.add(position.name) { fancurve.break_file(position.name) }
+    :pin(position, duty) => {
+      controller.pin(position.name, duty)
+      model.pins[position.name] = duty
+    }
+    :release(position) => {
+      controller.release(position.name)
+      _ = model.pins.swap_remove(position.name)
+    }
     :repair => {
       for file in model.broken { fancurve.mend_file(file) }
       model.broken.clear()
@@ -167,7 +180,7 @@ fn happen(event: Event, edit model: Model) {
 test "the controller agrees with a plain model, with a tick after each event" (events: Events) {
   var controller = start(), model = Model {}
   for event in events {
-    happen(event, edit model)
+    happen(event, edit model, edit controller)
     report = controller.tick()
     (outcome, aims) = model.tick()
     expect report.outcome == outcome

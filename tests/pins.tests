@@ -124,3 +124,67 @@ test "the refusal prints as a sentence" {
   error = UnknownFan { file: "nobody" }
   expect "{error}" == "\"nobody\" isn't one of the fans"
 }
+
+test "a bad sensor sends a pinned fan to full speed, and then it steps back to its pin" {
+  var controller = start([Fan { ..plain, step: 20, delay: 2 }])
+  controller.pin("fan", 50)
+  expect duties_at(edit controller, [60]) == [50]
+  expect tick(edit controller, none).fans[0] == undelayed(100, 100, :bad_sensor("cpu"))
+  expect duties_at(edit controller, [60, 60, 60, 60]) == [80, 60, 50, 50]
+}
+
+test "a fan steps to its pin, and steps away when it's released" {
+  var controller = start([Fan { ..plain, step: 10 }])
+  controller.pin("fan", 45)
+  expect tick(edit controller, 70).fans[0] == undelayed(45, 60, :pin)
+  expect duties_at(edit controller, [70, 70, 70]) == [50, 45, 45]
+
+  controller.release("fan")
+  expect duties_at(edit controller, [70, 70]) == [55, 65]
+}
+
+test "a pin below the floor holds the fan at its floor, with no delay" {
+  var controller = start([Fan { ..plain, delay: 2 }])
+  controller.pin("fan", Duty(each(0, 24)))
+  expect tick(edit controller, 70).fans[0] == undelayed(25, 25, :floor)
+}
+
+test "a pin that no tick applied leaves the count as it was" {
+  var controller = start([Fan { ..plain, delay: 2 }])
+  expect duties_at(edit controller, [50]) == [70]
+
+  controller.pin("fan", 60)
+  if each(false, true) {
+    fancurve.break_file("fan")
+    expect tick(edit controller, 50).outcome == :rolled_back
+    fancurve.mend_file("fan")
+  }
+
+  controller.release("fan")
+  expect duties_at(edit controller, [50, 50]) == [70, 40]
+}
+
+test "a new controller has none of an earlier one's pins" {
+  var earlier = start([plain])
+  earlier.pin("fan", 50)
+  expect duties_at(edit earlier, [60]) == [50]
+
+  var controller = start([plain])
+  expect duties_at(edit controller, [60]) == [70]
+}
+
+type Warmth = Int where 25 <= it <= 75
+
+// Each tick's pin and reading.
+type Run = List<(Duty?, Warmth?)> where it.size <= 10
+
+test "however one fan is pinned, another does just what it does with no pins" (run: Run) {
+  other = Fan { ..plain, step: 10, margin: 3, delay: 2 }
+  var controller = start([Fan { ..other, file: "pinned" }, other])
+  var unpinned = start([Fan { ..other, file: "twin" }])
+  for (pin, cpu) in run {
+    if pin is some(duty) { controller.pin("pinned", duty) } else { controller.release("pinned") }
+    report = tick(edit controller, cpu.map(degrees => Celsius(degrees)))
+    expect report.fans[1] == FanReport { ..unpinned.tick().fans[0], file: "fan" }
+  }
+}
