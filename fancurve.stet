@@ -89,12 +89,25 @@ pub fn Controller.new(take root: grants.Writable, sensors: [Sensor], fans: [Fan]
 // From the next tick until it's released, the fan's target is `duty`, whatever its zones ask for.
 // Its step and its floor still apply, and a bad sensor still sends it to full speed.
 pub fn Controller.pin(edit self, file: Str, duty: Duty) fails UnknownFan uses nothing {
+  claim succeeds == any fan in @layout.fans { fan.file == file }
+  claim @has_only_changed_pin(old self, file, duty)
+
   @pins[@position_of(file)] = duty
 }
 
 // Hands the fan back to its zones from the next tick. It does nothing if the fan isn't pinned.
 pub fn Controller.release(edit self, file: Str) fails UnknownFan uses nothing {
+  claim succeeds == any fan in @layout.fans { fan.file == file }
+  claim @has_only_changed_pin(old self, file, none)
+
   @pins[@position_of(file)] = none
+}
+
+// The fan with this file, if there is one, has this pin. All else is as it was before.
+spec fn Controller.has_only_changed_pin(self, before: Controller, file: Str, pin: Duty?) -> Bool {
+  identical(self, Controller { ..before, pins: @pins }) and every at, fan in @layout.fans {
+    @pins[at] == if fan.file == file { pin } else { before.pins[at] }
+  }
 }
 
 fn Controller.position_of(self, file: Str) -> Size fails UnknownFan {

@@ -78,7 +78,8 @@ pub fn run_tick(
     }
   }
 
-  // A tick applies if it can, and then each fan has the duty that was planned and reported.
+  // A tick applies if it can, and then each fan has the duty that was planned and reported. No
+  // fan's plan depends on another's pin.
   claim (result.outcome is :applied) == (all_writes_worked() and not was_canceled())
   claim result.fans.size == layout.fans.size
   claim every at, fan in layout.fans {
@@ -97,7 +98,7 @@ pub fn run_tick(
   // One that doesn't apply leaves every history as it was.
   claim result.outcome is :applied or histories == old histories
 
-  // A fan with a stale or unreadable sensor is left at full speed.
+  // A fan with a stale or unreadable sensor is left at full speed, even if it's pinned.
   claim if result.outcome is :applied {
     every fan in layout.fans {
       if is_blind(fan, result.readings) { was_left_at(fan.file, 100) }
