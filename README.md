@@ -104,13 +104,42 @@ A margin and a delay both stop a fan from hunting. Each is 0 by default, and can
   and steps down from the fourth. Speeding up is never delayed.
 
 Each fan's `reason` in the report has two fields. `is_delayed` says whether the delay kept it from
-slowing, and `set_by` is `:bad_sensor(file)`, `:zone(number, hottest_sensor, held_temperature)` or
-`:floor`. In a tick that fails, they say what it aimed for. `"{fan.reason}"` is a sentence, such as:
+slowing, and `set_by` is `:bad_sensor(file)`, `:zone(number, hottest_sensor, held_temperature)`,
+`:floor` or `:pin`. In a tick that fails, they say what it aimed for. `"{fan.reason}"` is a sentence,
+such as:
 
 > the target was set by zone 0, held at 61 degrees, whose hottest sensor is sensors/cpu, and the
 > delay kept the fan from slowing
 
 NOTES.md has the exact rules.
+
+## Pinning a fan
+To measure a bench's noise, or to listen for a worn bearing, pin a fan at a duty between ticks. Name
+it by its file.
+
+```stet
+fn listen_to_rear_fan(edit controller: Controller) {
+  controller.pin("fans/rear", 50)
+  for _ in 0..30 {
+    for problem in controller.tick().problems { Log.line("{problem}") }
+    if tasks.sleep(2s) is not :woke { break }
+  }
+
+  controller.release("fans/rear")
+}
+```
+
+**A low pin lets things heat up.** A pinned fan doesn't speed up however hot its sensors read, and a
+pin never runs out. Watch the readings, and release the fan when you're done.
+
+- Neither call touches a file, so keep ticking. From the next tick the fan's target is its pin, and
+  its reason says "the target was set by the pin". Its delay doesn't apply.
+- **Its step still applies,** so wait until `written` is the target before you measure.
+- **Its floor still applies.** With a lower pin, the target is the floor, and `set_by` is `:floor`.
+- **A bad sensor still sends it to full speed.** It steps back to its pin once the sensor is good.
+- Its zones go on following their readings, and it carries on from there once it's released.
+- Pinning it again replaces its pin, and releasing a fan that isn't pinned does nothing. Both calls
+  fail with `UnknownFan { file }` if the name isn't one of the fans.
 
 ## Testing your controller
 A test that says `with fancurve` gets a fake tree, whose helpers are in fancurve.fakes.
@@ -145,8 +174,8 @@ tmp/demo tmp/tree 3
 ```
 
 ## What's proved
-These hold for any sensors, fans and readings, over any number of ticks, and whichever reads and
-writes fail.
+These hold for any sensors, fans, pins and readings, over any number of ticks, and whichever reads
+and writes fail.
 
 **Readings**
 - The report has a reading for each listed sensor, which says what came of the latest read of its
@@ -155,11 +184,11 @@ writes fail.
 
 **Duties**
 - If a fan's sensors are all fresh, each zone asks for the higher of its curve's duties at its held
-  temperature and at its hottest reading. The target is the highest of those, or the floor if that's
-  higher. A tick that applies moves the fan there, or a whole step toward there, unless it's delayed
-  or an earlier failed restore left its duty in doubt.
+  temperature and at its hottest reading. The target is the fan's pin if it has one, or else the
+  highest of those, and the floor if that's higher. A tick that applies moves the fan there, or a
+  whole step toward there, unless it's delayed or an earlier failed restore left its duty in doubt.
 - A tick that applies leaves a fan at 100 if a sensor in any of its zones is stale, garbled or
-  unreadable.
+  unreadable, even if it's pinned.
 - No write, even in a tick that fails, is below the fan's floor, above 100, or more than a step below
   any duty that the fan may have had when the tick began.
 - Nor is one more than a step above, with two exceptions. A fan with a bad sensor may get 100. And
@@ -167,15 +196,24 @@ writes fail.
   if the jump never reached its file.
 
 **Zones, margins and delays**
-- From the same duty and readings, a fan gets at least the duty that it would get with no margins and
-  no delay, whatever it has held or counted so far.
+- From the same duty, pin and readings, a fan gets at least the duty that it would get with no margins
+  and no delay, whatever it has held or counted so far.
 - Each zone's held temperature starts, rises, falls and is forgotten as NOTES.md says, whatever the
-  fan's other zones do. It's never below the hottest reading, or more than the margin above it.
+  fan's other zones do, and whether or not it's pinned. It's never below the hottest reading, or more
+  than the margin above it.
 - A fan is delayed just in the first `delay` ticks in a row whose target is below its duty, and then
-  keeps that duty. It's never delayed while its duty is in doubt.
+  keeps that duty. It's never delayed while it's pinned or its duty is in doubt, and a tick that
+  applies while it's pinned resets its count.
 - A tick that doesn't apply leaves every held temperature and every count as it was.
-- The report says whether each fan was delayed, and names the bad sensor, the zone or the floor that
-  set its target, with ties settled as NOTES.md says.
+- The report says whether each fan was delayed, and names the bad sensor, the zone, the floor or
+  the pin that set its target, with ties settled as NOTES.md says.
+
+**Pins**
+- `pin` and `release` set or clear the named fan's pin, change nothing else, and touch no file. They
+  fail just if the name isn't a fan's file, and then change nothing.
+- A new controller has no pins, and no tick changes one, even if it fails.
+- A fan's target, and the duty that it gets in a tick that applies, are worked out from the readings
+  and its own pin, duty, held temperatures and count. No other fan's pin comes into it.
 
 **Failed writes**
 - A tick applies exactly when all of its writes work, and it isn't found to be canceled before one.
@@ -212,8 +250,8 @@ These are only tested, against a plain model, on a simulated disk that fails, an
 - that looking files up shows which are the same, even while a sensor is being replaced
 - that a rollback's writes get through for 5 s after a cancel or a deadline
 - that a power cut leaves each duty file with its old duty or its new one
-- the order of the problems, the wording of problems and reasons, and which error `Curve` or
-  `Controller` fails with
+- the order of the problems, the wording of problems, reasons and errors, which error `Curve` or
+  `Controller` fails with, and that `UnknownFan` has the name that was given
 
 The ranges of a duty, a step, a temperature, a margin and a delay are checked at run time, where your
 code makes one from a number that the compiler can't bound.
