@@ -175,32 +175,37 @@ tmp/demo tmp/tree 3
 
 ## What's proved
 These hold for any sensors, fans, pins and readings, over any number of ticks, and whichever reads
-and writes fail.
+and writes fail. The rules on what a duty file holds rest on two things that aren't proved:
+- **The file starts at `initial_duty`, and nothing else writes it.** Otherwise a fan can jump by more
+  than its step, a rollback can give it a duty that it never had, and `written` can be wrong.
+- **After a save fails, the package can tell whether the file changed.** That's only tested, and it
+  decides which fans are restored, what `written` says and where the next step starts. If the package
+  finds that it can't tell, the fan's duty is *in doubt*: it may be the old one or the new one.
 
 **Readings**
-- The report has a reading for each listed sensor, which says what came of the latest read of its
-  file. It's fresh just if the file held a temperature, and was dated within that sensor's own
-  `max_age` of a time that the clock gave after all of the tick's reads.
+- The report has a reading for each listed sensor, from the latest read of its file. If that read
+  worked, the reading is fresh exactly when the file held a temperature and was dated within the
+  sensor's `max_age` of the present. That's judged once all of the tick's reads have ended.
 
 **Duties**
 - If a fan's sensors are all fresh, each zone asks for the higher of its curve's duties at its held
   temperature and at its hottest reading. The target is the fan's pin if it has one, or else the
-  highest of those, and the floor if that's higher. A tick that applies moves the fan there, or a
-  whole step toward there, unless it's delayed or an earlier failed restore left its duty in doubt.
+  most that any zone asks for. If the floor is higher, the target is the floor.
+- A tick that applies moves such a fan to its target, or a whole step toward it, unless it's delayed
+  or its duty is in doubt.
 - A tick that applies leaves a fan at 100 if a sensor in any of its zones is stale, garbled or
   unreadable, even if it's pinned.
-- No write, even in a tick that fails, is below the fan's floor, above 100, or more than a step below
-  any duty that the fan may have had when the tick began.
-- Nor is one more than a step above, with two exceptions. A fan with a bad sensor may get 100. And
-  if such a jump couldn't be undone and is still in doubt, the fan may get 100 or a step less, even
-  if the jump never reached its file.
+- No write, even in a tick that fails, is below the fan's floor or above 100.
+- No write is more than a step from the duty that the fan began the tick with, with two exceptions,
+  both upward. A fan with a bad sensor may get 100. And if a failed restore leaves that jump in doubt,
+  a later tick may treat the fan as being at 100, even if it never got there.
 
 **Zones, margins and delays**
 - From the same duty, pin and readings, a fan gets at least the duty that it would get with no margins
   and no delay, whatever it has held or counted so far.
-- Each zone's held temperature starts, rises, falls and is forgotten as NOTES.md says, whatever the
-  fan's other zones do, and whether or not it's pinned. It's never below the hottest reading, or more
-  than the margin above it.
+- In a tick that applies, each zone's held temperature starts, rises, falls or is forgotten as
+  NOTES.md says, whatever the fan's other zones do, and whether or not it's pinned. It ends up no
+  lower than the hottest reading, and at most the margin above it.
 - A fan is delayed just in the first `delay` ticks in a row whose target is below its duty, and then
   keeps that duty. It's never delayed while it's pinned or its duty is in doubt, and a tick that
   applies while it's pinned resets its count.
@@ -220,32 +225,33 @@ and writes fail.
 - If it doesn't, each fan either wasn't changed, or was given its previous duty back, or is named as
   `:not_restored`. Where the previous duty was in doubt, that means the higher one. A fan is only
   named if its restore was tried and failed, and the outcome is `:partly_applied` just if one is.
-- The controller starts from each `initial_duty`, and what it remembers always covers every duty that
-  its writes may have left in the file. A `written` duty is the one that they did leave. It's none
-  only after a write that failed without saying whether it took effect.
-- The problems name each bad sensor, and a failed write if there was one. None of them is made up.
+- `written` is the duty that the controller last put in the file, or `initial_duty` if it hasn't put
+  one there yet. It's none only while the duty is in doubt.
+- The problems name each bad sensor, and a failed write if there was one. Each matches a bad reading,
+  or a write that failed or was canceled. Whether it gives the right cause, such as a missing file, is
+  only tested.
 
 **Files**
 - A tick reads only the listed sensor paths, saves only to the listed duty paths, and otherwise only
   looks files up. No path is listed as both.
 - It doesn't save to a duty file that it couldn't look up as it began, or found to be the same file
-  as a sensor or another fan.
+  as a sensor or another fan. That check can miss a link, as "Each fan needs a file of its own" says
+  above, and then a sensor can be overwritten.
 - What it saves is the duty as a whole number, and a newline.
 - `Controller` accepts exactly the sensors and fans that NOTES.md says fit together.
 - The package's own code never panics.
 
 ### Where the proofs stop
-They stop at the standard library's calls to look up, read and save a file, and at the clock. What
-they say of a duty file assumes that it starts at `initial_duty`, that nothing else writes it, and
-that a save which has failed doesn't replace the file afterward.
+They stop at the standard library's calls to look up, read and save a file, and at the clock. They
+assume that a save which has failed doesn't replace the file afterward, and they say nothing of how
+long a tick takes.
 
-These are only tested, against a plain model, on a simulated disk that fails, and on real files:
+These too are only tested, against a plain model, on a simulated disk that fails, and on real files:
 - parsing a temperature, and telling whether a path is plain
 - that a good sensor file does get read, and a good duty file does get written
 - that one slow sensor doesn't make a good one look stale
 - refusing a link, a pipe or an oversized file, and giving up on a read that hangs
-- telling whether a failed save changed the file, so that a duty isn't in doubt as long as its file
-  can be looked up
+- that a duty isn't left in doubt as long as its file can be looked up
 - noticing a cancel or a deadline
 - that looking files up shows which are the same, even while a sensor is being replaced
 - that a rollback's writes get through for 5 s after a cancel or a deadline
