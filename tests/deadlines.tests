@@ -1,17 +1,22 @@
 // Ticks that have a deadline, on a tree whose reads hang.
-import fancurve { Controller, Report }
+import fancurve { Controller, Report, Sensor }
+import sim { Sim }
 import system { At }
 import tasks
-import ./bench { duties, start }
+import ./bench { duties, fans, start }
 
 with fancurve
 
-// Each of these files takes this long to read.
-type SlowReads { delays: Map<Text, Duration> }
+// Each of these files takes this long to read. The first look at any file blocks for `first_look`.
+type SlowReads { delays: Map<Text, Duration>, first_look: Duration = 0s }
 
 SlowReads is Fs {
-  forward begin, prefetch, stat_path, write, list, list_with_stat, rename, remove, mkdir
-  forward mkdir_above
+  forward begin, prefetch, write, list, list_with_stat, rename, remove, mkdir, mkdir_above
+
+  fn stat_path(edit self, at: At) -> Fs.stat_path {
+    Sim.delay(replace(edit @first_look, 0s).ms())
+    Fs.stat_path(at)
+  }
 
   fn read(self, at: At, max_bytes: Int) -> Fs.read {
     if @delays.get(name_of(at)) is some(delay) and tasks.sleep(delay) is not :woke {
@@ -58,4 +63,76 @@ test "a tick applies within its deadline though every read hangs" {
   (report, _) = with Fs = hanging(["a", "b", "c"]) { tick_within(2s, edit controller) }
   expect report.outcome == :applied and duties(3) == [100, 100, 100]
   expect report.problems is [:unreadable("a", _), :unreadable("b", _), :unreadable("c", _)]
+}
+
+// These are chosen so that no read ends just as its time does.
+table ReadTime | length: Duration {
+  quick        | 0s
+  slow         | 310ms
+  slower       | 2130ms
+  hung         | 1h
+}
+
+table Limit | length: Duration {
+  short     | 1s
+  medium    | 3s
+  long      | 20s
+}
+
+data Probe { read_time: ReadTime, max_age: Limit }
+
+test "however reads hang, they get half of a tick's time and no more, and the tick applies" (
+  probes: [Probe; 3],
+  deadline: Limit,
+  is_slow_to_start: Bool,
+) {
+  sim.set_max_delay(0ms)
+  _ = start(3)
+  sensors = List.filled_by(3, at => Sensor {
+    file: fans[at].watches[0],
+    max_age: probes[at].max_age.length,
+  })
+
+  var controller = Controller(fancurve.fake_root(), sensors, fans)
+  tree = SlowReads {
+    delays: Map.of_pairs(List.filled_by(3, at => (sensors[at].file, probes[at].read_time.length))),
+    first_look: if is_slow_to_start { 400ms } else { 0s },
+  }
+
+  half = deadline.length / 2
+  var waited = tree.first_look
+  (report, took) = with Fs = (copy tree) { tick_within(deadline.length, edit controller) }
+  expect report.outcome == :applied and took <= half
+
+  for at, probe in probes {
+    reading = report.readings[sensors[at].file]
+    waited += min(probe.read_time.length, probe.max_age.length)
+    if waited > half or probe.read_time.length > probe.max_age.length {
+      expect reading is :unreadable(_)
+    } else if took < probe.max_age.length {
+      expect reading == :fresh(95)
+    }
+
+    expect duties(3)[at] == if reading is :fresh(_) { 60 } else { 100 }
+  }
+
+  // No read is cut short early, and none is waited for past its max_age, though it may be repeated.
+  expect min(waited, half) <= took <= 2 * waited
+}
+
+test "with no deadline, each hung read still gets its sensor's max_age" {
+  var controller = start(3)
+  began = Clock.now()
+  report = with Fs = hanging(["a", "b", "c"]) { controller.tick() }
+  expect report.outcome == :applied and 30s <= Clock.now() - began < 30.2s
+}
+
+test "a tick that's canceled while a read hangs changes no fan" {
+  var controller = start(2)
+  with Fs = hanging(["b"]) {
+    (report, _) = tasks.race(() => tick_within(2s, edit controller).0, () => tasks.sleep(500ms))
+    expect report.problems == [:unreadable("b", :canceled), :write_failed("A", :canceled)]
+  }
+
+  expect duties(2) == [50, 50]
 }
