@@ -23,6 +23,7 @@ rule below, so the rule is kept. Is each of these what you want?
 7. Margins and delays never cost cooling. From the same duty, pin and readings, a fan gets at least
    the duty that it would get without them.
 8. Pinning one fan changes no other fan's target or duty.
+9. Hung reads alone never make a tick miss its deadline, unless they block the whole program.
 
 ## Other rules
 ### Zones, margins and delays
@@ -84,9 +85,10 @@ rule below, so the rule is kept. Is each of these what you want?
 - Sensors are read in turn, and judged together before the first write. One whose reading went stale
   while the others were read is read once more. If those reads are slow too, a good sensor can count
   as stale.
-- A read that's still waiting after the sensor's `max_age` is given up, and counts as unreadable.
-  Nothing is written until all of the reads have ended, so those waits add up and hold up every fan.
-  A file system that blocks the whole thread, as a dead network mount can, still holds up the tick.
+- A read that's still waiting after the sensor's `max_age`, or once half of the time to the tick's
+  deadline has gone, is given up, and counts as `:unreadable(:busy)`. One that had no time left to
+  begin, even a second read, counts as `:unreadable(:canceled)`. A file system that blocks the whole
+  thread, as a dead network mount can, still holds up the tick.
 - Temperatures are rounded to a thousandth of a degree. One below absolute zero is garbled, and a
   sensor file of more than 4,096 bytes is unreadable.
 - A sensor or duty file has to be a regular file, and not a link, a pipe or a device. A link to a

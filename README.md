@@ -65,10 +65,15 @@ returns a report:
 **Watch the problems.** A tick is all or nothing, so while one duty file can't be written, no fan
 changes, not even to full speed.
 
-**The waits for hung reads add up.** Sensors are read in turn, each read is given its sensor's
-`max_age`, and no fan is written until all of them have ended. So three hung sensors with a `max_age`
-of a minute keep every fan waiting for three minutes, even one that should go to full speed. A
-reading that went stale meanwhile is read again, and that read can hang too. Keep each `max_age` short.
+**A tick with a deadline reads for at most half of the time that it began with.** A sensor that
+hasn't been read by then counts as unreadable, and the tick goes on to write. Sensors are read in
+turn, so a hung one can use up the time of those after it, whose fans then go to full speed too. A
+read is given up sooner if it takes its sensor's `max_age`.
+
+**With no deadline, the waits for hung reads add up,** and no fan is written until all of them have
+ended. So three hung sensors with a `max_age` of a minute keep every fan waiting for three minutes,
+even one that should go to full speed. A reading that went stale meanwhile is read again, and that
+read can hang too.
 
 **A tick that's canceled, or misses a deadline, has 5 s to roll back.** If your disk may need longer
 to write every fan, keep the tick from being cut short, with
@@ -252,7 +257,7 @@ These too are only tested, against a plain model, on a simulated disk that fails
 - that one slow sensor doesn't make a good one look stale
 - refusing a link, a pipe or an oversized file, and giving up on a read that hangs
 - that a duty isn't left in doubt as long as its file can be looked up
-- noticing a cancel or a deadline
+- noticing a cancel or a deadline, and ending the reads when half of a tick's time has gone
 - that looking files up shows which are the same, even while a sensor is being replaced
 - that a rollback's writes get through for 5 s after a cancel or a deadline
 - that a power cut leaves each duty file with its old duty or its new one

@@ -8,6 +8,7 @@ pub module
 must not panic
 
 import grants
+import tasks
 import ./aliases { find_refusals }
 import ./curves
 import ./duties { Duties, DutyFiles }
@@ -115,18 +116,19 @@ fn Controller.position_of(self, file: Str) -> Size fails UnknownFan {
 }
 
 // Reads every sensor, and moves every fan toward its target. It never fails, so that a control loop
-// keeps going. Whatever went wrong is in the report.
+// keeps going. Whatever went wrong is in the report. If it has a deadline, its reads end once half
+// of its time has gone.
 pub fn Controller.tick(edit self) -> Report uses Clock, files, tasks {
   // It's one call of `run_tick`, on the state that the last one left, and its report is passed on.
   claim run_tick.calls.size == 1
-  claim before run_tick(_, layout, pins, levels, histories) {
+  claim before run_tick(_, layout, pins, levels, histories, _) {
     identical(layout, (old self).layout)
       and pins == (old self).pins
       and levels == (old self).levels
       and histories == (old self).histories
   }
 
-  claim every run_tick(_, _, _, levels, histories) returned report {
+  claim every run_tick(_, _, _, levels, histories, _) returned report {
     levels == @levels and histories == @histories and identical(report, result)
   }
 
@@ -144,8 +146,9 @@ pub fn Controller.tick(edit self) -> Report uses Clock, files, tasks {
 
   claim before find_refusals(_, layout) { identical(layout, (old self).layout) }
 
+  time_to_write = tasks.deadline_left() / 2
   refusals = find_refusals(@root.readable, @layout)
   with Sensors = (SensorFiles {}), Duties = (DutyFiles { refusals }) {
-    run_tick(@root, @layout, @pins, edit @levels, edit @histories)
+    run_tick(@root, @layout, @pins, edit @levels, edit @histories, time_to_write)
   }
 }

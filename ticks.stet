@@ -1,5 +1,6 @@
 // Runs a tick: reads the sensors, plans each fan's duty, and writes the duties.
 import grants
+import tasks
 import ./curves { Duty }
 import ./duties { Duties }
 import ./layouts { Fan, Layout, is_sensor }
@@ -28,12 +29,14 @@ pub spec fn histories_fit(fans: [Fan], histories: [History]) -> Bool {
 // The duties that the fan's file may hold are more than a step apart.
 pub spec fn is_jump_in_doubt(fan: Fan, level: Level) -> Bool { level.high - level.low > fan.step }
 
+// The reads are given up once only `time_to_write` is left before the task's deadline.
 pub fn run_tick(
   root: grants.Writable,
   layout: Layout,
   pins: [Duty?],
   edit levels: List<Level>,
   edit histories: List<History>,
+  time_to_write: Duration,
 ) -> Report {
   proved require levels_fit(layout.fans, levels), histories_fit(layout.fans, histories)
   proved require pins.size == layout.fans.size
@@ -152,7 +155,8 @@ pub fn run_tick(
   }
 
   fans = layout.fans
-  readings = read_all(root.readable, layout.sensors)
+  time_to_read = tasks.deadline_left() - time_to_write
+  readings = tasks.limit_waits(time_to_read, () => read_all(root.readable, layout.sensors))
   plans =
     List.filled_by(fans.size, at => plan(fans[at], pins[at], levels[at], histories[at], readings))
   changes = List.filled_by(fans.size, at => Change {

@@ -31,6 +31,7 @@ fn tick(edit state: State, weather: Weather, fates: [Fate]) -> Report {
     state.pins,
     edit state.levels,
     edit state.histories,
+    time_to_write: 0s,
   )
 }
 
