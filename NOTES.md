@@ -8,6 +8,12 @@ rule below, so the rule is kept. Is each of these what you want?
 - **A pin below the floor.** It's accepted, and the fan runs at its floor (rule 3). It could be
   refused instead.
 
+**Should a limited root be refused?** A root that's limited by `restrict_to` or `with_max_file_size`
+can't open files, so rule 10 can't be made certain there. Its sensors are read twice by name, which
+is fooled if a file is swapped out and back during both reads, as two files that trade places every
+few microseconds are. Counting all of its sensors as bad would close that gap, but would hold every
+fan at full speed for good, so it isn't done.
+
 ## Rules that must always hold
 1. In a tick that applies, a fan with a stale or unreadable sensor in any zone goes to full speed,
    even if it's pinned.
@@ -24,6 +30,7 @@ rule below, so the rule is kept. Is each of these what you want?
    the duty that it would get without them.
 8. Pinning one fan changes no other fan's target or duty.
 9. Hung reads alone never make a tick miss its deadline, unless they block the whole program.
+10. A reading is fresh only if that very temperature was dated within its maximum age.
 
 ## Other rules
 ### Zones, margins and delays
@@ -89,6 +96,8 @@ rule below, so the rule is kept. Is each of these what you want?
   deadline has gone, is given up, and counts as `:unreadable(:busy)`. One that had no time left to
   begin, even a second read, counts as `:unreadable(:canceled)`. A file system that blocks the whole
   thread, as a dead network mount can, still holds up the tick.
+- A sensor that's written over during its read is read again, and after 10 such tries in a row it
+  counts as `:unreadable(:changed)`. Under a limited root, so is one that's replaced by a rename.
 - Temperatures are rounded to a thousandth of a degree. One below absolute zero is garbled, and a
   sensor file of more than 4,096 bytes is unreadable.
 - A sensor or duty file has to be a regular file, and not a link, a pipe or a device. A link to a

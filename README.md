@@ -40,6 +40,10 @@ fn main() {
   `max_age`, so rewrite it even if the temperature is the same. Write it by a rename, so that a tick
   never sees half a number. Linux's hwmon files have other units and no useful dates, so don't point
   at them directly.
+- **A temperature is judged by its own date,** even if its file is replaced during the read, since
+  both come from one open file. A root that you've limited by `restrict_to` or `with_max_file_size`
+  can't open files, so there the sensor is read twice by its name. That can be fooled by a file
+  that's swapped out and back during both reads.
 - **A duty file** gets a whole percentage and a newline. It has to exist already. Each tick replaces
   it by a rename from a hidden file, so the controller needs to write in its folder too.
 - **Each fan needs a file of its own.** Two paths can lead to one file, through a linked folder or on
@@ -191,6 +195,9 @@ and writes fail. The rules on what a duty file holds rest on two things that are
 - The report has a reading for each listed sensor, from the latest read of its file. If that read
   worked, the reading is fresh exactly when the file held a temperature and was dated within the
   sensor's `max_age` of the present. That's judged once all of the tick's reads have ended.
+- The temperature and the date come from one open file, which had that date both before and after it
+  was read. If opening it failed, they come from two reads by name that agree, and the name had that
+  date before and after each.
 
 **Duties**
 - If a fan's sensors are all fresh, each zone asks for the higher of its curve's duties at its held
@@ -237,8 +244,8 @@ and writes fail. The rules on what a duty file holds rest on two things that are
   only tested.
 
 **Files**
-- A tick reads only the listed sensor paths, saves only to the listed duty paths, and otherwise only
-  looks files up. No path is listed as both.
+- A tick reads only the listed sensor paths, and opens them only to read. It saves only to the listed
+  duty paths, and otherwise only looks files up. No path is listed as both.
 - It doesn't save to a duty file that it couldn't look up as it began, or found to be the same file
   as a sensor or another fan. That check can miss a link, as "Each fan needs a file of its own" says
   above, and then a sensor can be overwritten.
@@ -255,6 +262,7 @@ These too are only tested, against a plain model, on a simulated disk that fails
 - parsing a temperature, and telling whether a path is plain
 - that a good sensor file does get read, and a good duty file does get written
 - that one slow sensor doesn't make a good one look stale
+- that a sensor which is being replaced gets its own date, and stays fresh if every version is
 - refusing a link, a pipe or an oversized file, and giving up on a read that hangs
 - that a duty isn't left in doubt as long as its file can be looked up
 - noticing a cancel or a deadline, and ending the reads when half of a tick's time has gone

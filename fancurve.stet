@@ -8,6 +8,7 @@ pub module
 must not panic
 
 import grants
+import io
 import tasks
 import ./aliases { find_refusals }
 import ./curves
@@ -136,7 +137,18 @@ pub fn Controller.tick(edit self) -> Report uses Clock, files, tasks {
 
   // What reaches the disk is the reads of sensor files, and the saves of duty files that were
   // cleared.
-  claim never uses files except [grants.Readable.stat, grants.Readable.read, grants.Writable.save]
+  claim never uses files except [
+    grants.Readable.stat,
+    grants.Readable.read,
+    grants.Writable.open,
+    io.File.stat,
+    io.File.read_all,
+    grants.Writable.save,
+  ]
+  claim before grants.Writable.open(_, file, mode, _) {
+    is_sensor((old self).layout.sensors, file) and mode is :read
+  }
+
   claim before grants.Readable.read(_, file, _) { is_sensor((old self).layout.sensors, file) }
   claim before grants.Writable.save(_, file, _) {
     (any fan in (old self).layout.fans { fan.file == file })
@@ -149,6 +161,6 @@ pub fn Controller.tick(edit self) -> Report uses Clock, files, tasks {
   time_to_write = tasks.deadline_left() / 2
   refusals = find_refusals(@root.readable, @layout)
   with Sensors = (SensorFiles {}), Duties = (DutyFiles { refusals }) {
-    run_tick(@root, @layout, @pins, edit @levels, edit @histories, time_to_write)
+    run_tick(edit @root, @layout, @pins, edit @levels, edit @histories, time_to_write)
   }
 }

@@ -4,10 +4,13 @@ import ./samples { sensor }
 
 with Fs, Disk, FileInfo, FileControl = FakeDisk.new()
 
+fn readings_of(sensors: [Sensor]) -> Map<Text, Reading> {
+  var root = grants.fake_folder()
+  read_all(edit root, sensors)
+}
+
 fn read_file(file: Str) -> Reading {
-  with Sensors = (SensorFiles {}) {
-    read_all(grants.fake_folder().readable, [sensor(file)])[file]
-  }
+  with Sensors = (SensorFiles {}) { readings_of([sensor(file)])[file] }
 }
 
 test parse_temperature {
@@ -56,7 +59,7 @@ test "each sensor is judged by its own max_age, in either order" {
   quick = Sensor { file: "quick", max_age: 10s }
   slow = Sensor { file: "slow", max_age: 1m }
   sensors: List<Sensor> = each([quick, slow], [slow, quick])
-  readings = with Sensors = (SensorFiles {}) { read_all(grants.fake_folder().readable, sensors) }
+  readings = with Sensors = (SensorFiles {}) { readings_of(sensors) }
   expect readings["quick"] is :stale(40, _) and readings["slow"] == :fresh(40)
 }
 
@@ -86,7 +89,7 @@ test "a link isn't read, since its date isn't that of its temperature" {
 type OneHangs {}
 
 OneHangs is Sensors {
-  fn read(self, _root: grants.Readable, file: Str) -> Sensors.read {
+  fn read(self, edit _root: grants.Writable, file: Str) -> Sensors.read {
     if file.starts_with("hung") and tasks.sleep(1h) is not :woke { return :canceled }
     :ok(Sample { contents: copy "40".bytes, modified: Clock.now() })
   }
@@ -94,20 +97,20 @@ OneHangs is Sensors {
 
 test "a read that hangs is given up, and the others still happen" with Sensors = OneHangs {} {
   started = Clock.now()
-  readings = read_all(grants.fake_folder().readable, [sensor("hung"), sensor("cpu")])
+  readings = readings_of([sensor("hung"), sensor("cpu")])
   expect readings["hung"] == :unreadable(:busy) and readings["cpu"] == :fresh(40)
   expect Clock.now() - started < 11s
 }
 
 test "a read that hangs is given its own sensor's max_age" with Sensors = OneHangs {} {
   started = Clock.now()
-  _ = read_all(grants.fake_folder().readable, [sensor("cpu"), Sensor { file: "hung", max_age: 1m }])
+  _ = readings_of([sensor("cpu"), Sensor { file: "hung", max_age: 1m }])
   expect 1m <= Clock.now() - started < 61s
 }
 
 test "the waits for hung reads add up" with Sensors = OneHangs {} {
   started = Clock.now()
-  _ = read_all(grants.fake_folder().readable, List.filled_by(3, at => sensor("hung{at}")))
+  _ = readings_of(List.filled_by(3, at => sensor("hung{at}")))
   expect 30s <= Clock.now() - started < 31s
 }
 
@@ -128,7 +131,7 @@ fn SlowProbes.last_written(self, at: Int) -> Moment {
 }
 
 SlowProbes is Sensors {
-  fn read(self, _root: grants.Readable, file: Str) -> Sensors.read {
+  fn read(self, edit _root: grants.Writable, file: Str) -> Sensors.read {
     at = file.to_int() else panic("{file} isn't a probe")
     sample = Sample { contents: copy "40".bytes, modified: @last_written(at) }
     if @probes[at].read_time is some(seconds) {
@@ -142,7 +145,7 @@ SlowProbes is Sensors {
 test "however slow the reads, a reading is fresh only if it still is at the end" (probes: Probes) {
   tree = SlowProbes { probes, began: Clock.now() }
   sensors = List.filled_by(probes.size, at => sensor("{at}"))
-  readings = with Sensors = (copy tree) { read_all(grants.fake_folder().readable, sensors) }
+  readings = with Sensors = (copy tree) { readings_of(sensors) }
   for at, probe in probes {
     is_recent = Clock.now() - tree.last_written(at) <= 10s
     is_fresh = readings["{at}"] is :fresh(_)
@@ -162,7 +165,7 @@ test "a file is read again only if its reading went stale during the reads" {
   ]
 
   with Sensors = (SlowProbes { probes, began: Clock.now() }) {
-    readings = read_all(grants.fake_folder().readable, [sensor("0"), sensor("1"), sensor("2")])
+    readings = readings_of([sensor("0"), sensor("1"), sensor("2")])
     expect readings.values() is [:fresh(_), :stale(_, _), :fresh(_)]
     expect Sensors.read.calls.map(call => call.args.file) == ["0", "1", "2", "0"]
   }

@@ -31,7 +31,7 @@ pub spec fn is_jump_in_doubt(fan: Fan, level: Level) -> Bool { level.high - leve
 
 // The reads are given up once only `time_to_write` is left before the task's deadline.
 pub fn run_tick(
-  root: grants.Writable,
+  edit root: grants.Writable,
   layout: Layout,
   pins: [Duty?],
   edit levels: List<Level>,
@@ -156,7 +156,7 @@ pub fn run_tick(
 
   fans = layout.fans
   time_to_read = tasks.deadline_left() - time_to_write
-  readings = tasks.limit_waits(time_to_read, () => read_all(root.readable, layout.sensors))
+  readings = tasks.limit_waits(time_to_read, () => read_all(edit root, layout.sensors))
   plans =
     List.filled_by(fans.size, at => plan(fans[at], pins[at], levels[at], histories[at], readings))
   changes = List.filled_by(fans.size, at => Change {

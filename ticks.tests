@@ -25,8 +25,9 @@ fn tick(edit state: State, weather: Weather, fates: [Fate]) -> Report {
   sample = Sample { contents: copy weather.contents.bytes, modified: Clock.now() }
   Sensors.read.answer_next(:ok(sample))
   Duties.fates = copy fates
+  var root = grants.fake_folder()
   run_tick(
-    grants.fake_folder(),
+    edit root,
     Layout([sensor("cpu")], fans),
     state.pins,
     edit state.levels,
