@@ -99,3 +99,33 @@ test "over any run of failing ticks, no fan jumps and each report is true" (tick
     }
   }
 }
+
+// The duty that the writes so far are known to have put in the file, and left there.
+fn last_put_in(file: Str) -> Duty? {
+  var put: Duty? = none
+  for call in Duties.write.calls {
+    if call.args.file != file or call.result is :refused(_) { continue }
+    if call.result is :done | :unsynced(_) {
+      put = call.args.duty
+    } else if put != call.args.duty {
+      put = none
+    }
+  }
+
+  put
+}
+
+test "whatever the files began with, a written duty is just one that was put there" (
+  began_with: [Duty; 2],
+  ticks: Ticks,
+) {
+  for at, each in fans { Duties.files[each.file] = began_with[at] }
+  var state = State {}
+  for (weather, pins, fates) in ticks {
+    state.pins = copy pins[..]
+    for reported in tick(edit state, weather, fates).fans {
+      expect reported.written == last_put_in(reported.file)
+      if reported.written is some(duty) { expect duty == Duties.files[reported.file] }
+    }
+  }
+}

@@ -81,6 +81,7 @@ data Model {
   seconds_old: Map<Text, Int> = Map.of_pairs([("cpu", 0), ("gpu", 0), ("inlet", 0)]),
   broken: Set<Text> = Set(),
   duties: List<Int> = [50, 50, 50, 50],
+  was_written: List<Bool> = [false, false, false, false],
   held: Map<(Text, Int), Int> = Map(),  // by fan and zone
   counts: List<Int> = [0, 0, 0, 0],
   pins: Map<Text, Int> = Map(),
@@ -139,9 +140,11 @@ fn Model.tick(edit self) -> (fancurve.Outcome, List<(Int, Reason)>) {
     for _ in 0..each.step { next.duties[at] += (target - next.duties[at]).sign() }
   }
 
-  if fans.any(each => @broken.has(each.file)) { return (:rolled_back, aims) }
-  self = next
-  (:applied, aims)
+  // The fans before a broken one are written, and then restored.
+  first_broken = fans.find_where(each => @broken.has(each.file))
+  if first_broken is none { self = next }
+  for at in 0..(first_broken else fans.size) { @was_written[at] = true }
+  (if first_broken is none { :applied } else { :rolled_back }, aims)
 }
 
 // Makes the same thing happen to the model, and to the tree or the controller.
@@ -187,7 +190,8 @@ test "the controller agrees with a plain model, with a tick after each event" (e
     expect duties() == model.duties
     for at in 0..fans.size {
       expect (report.fans[at].target, report.fans[at].reason) == aims[at]
-      expect report.fans[at].written is some(duty) and duty == model.duties[at]
+      expect report.fans[at].written
+        == if model.was_written[at] { Duty.of(model.duties[at]) } else { none }
     }
 
     bad_sensors = Probe.all.count(probe => not model.is_usable(probe.name))
