@@ -25,7 +25,8 @@ fan at full speed for good, so it isn't done.
    previous duties back, and one that can't is named in the report.
 5. Only sensor files are read, and only duty files are written. A duty file that's found to be a
    sensor or another fan, under any name, isn't written.
-6. The report tells the truth about what was read, what was written and what went wrong.
+6. The report tells the truth about what was read, what was written and what went wrong. It never
+   gives a written duty that the controller didn't write.
 7. Margins and delays never cost cooling. From the same duty, pin and readings, a fan gets at least
    the duty that it would get without them.
 8. Pinning one fan changes no other fan's target or duty.
@@ -71,6 +72,8 @@ fan at full speed for good, so it isn't done.
 - Duty files are never read. The first tick steps from each `initial_duty`, and restores it if it
   fails. So with the default of 100, a fan that was at 30 before a restart goes to 90 with a step of
   10, or to 100 in a tick that's reported as rolled back.
+- A fan that hasn't been written yet has no `written` duty, but isn't in doubt. It's stepped, delayed
+  and restored from its `initial_duty`.
 - One broken duty file holds back every fan, even from full speed. The fans that are listed before it
   are written and restored in each tick.
 - If a restore fails, the other fans are still restored. If looking its file up doesn't show which

@@ -63,7 +63,7 @@ returns a report:
 |-|-|
 | `outcome` | `:applied`, `:rolled_back`, or `:partly_applied` if a restore failed too |
 | `readings` | For each sensor's file, `:fresh(temperature)`, `:stale(temperature, age)`, `:garbled` or `:unreadable(reason)` |
-| `fans` | Each fan's `file`, its `target`, the `reason` for that, and the duty that's `written` there now. That's none if a failed write left it in doubt |
+| `fans` | Each fan's `file`, its `target`, the `reason` for that, and the duty that's `written` there now. That's none until this controller has put a duty in the file, which a restore does too, and while a failed write leaves it in doubt |
 | `problems` | Each bad sensor, failed write and failed restore. They print as sentences |
 
 **Watch the problems.** A tick is all or nothing, so while one duty file can't be written, no fan
@@ -186,7 +186,8 @@ tmp/demo tmp/tree 3
 These hold for any sensors, fans, pins and readings, over any number of ticks, and whichever reads
 and writes fail. The rules on what a duty file holds rest on two things that aren't proved:
 - **The file starts at `initial_duty`, and nothing else writes it.** Otherwise a fan can jump by more
-  than its step, a rollback can give it a duty that it never had, and `written` can be wrong.
+  than its step, and a rollback can give it a duty that it never had. `written` doesn't depend on how
+  the file started, but is wrong once something else writes it.
 - **After a save fails, the package can tell whether the file changed.** That's only tested, and it
   decides which fans are restored, what `written` says and where the next step starts. If the package
   finds that it can't tell, the fan's duty is *in doubt*: it may be the old one or the new one.
@@ -237,8 +238,8 @@ and writes fail. The rules on what a duty file holds rest on two things that are
 - If it doesn't, each fan either wasn't changed, or was given its previous duty back, or is named as
   `:not_restored`. Where the previous duty was in doubt, that means the higher one. A fan is only
   named if its restore was tried and failed, and the outcome is `:partly_applied` just if one is.
-- `written` is the duty that the controller last put in the file, or `initial_duty` if it hasn't put
-  one there yet. It's none only while the duty is in doubt.
+- `written` is the duty that the controller last put in the file, by a write or a restore. It's none
+  just until one of those is known to have reached the file, and while the duty is in doubt.
 - The problems name each bad sensor, and a failed write if there was one. Each matches a bad reading,
   or a write that failed or was canceled. Whether it gives the right cause, such as a missing file, is
   only tested.

@@ -2,7 +2,7 @@
 import grants
 import system { FakeDisk, OpenFile }
 import tasks
-import ./fancurve { Controller, Report }
+import ./fancurve { Controller, Duty, Report }
 import ./samples { fan, sensor }
 
 with Fs, Disk = FakeDisk.new()
@@ -24,9 +24,10 @@ SlowDisk is Disk {
 
 const fan_files: List<Text> = ["front", "rear"]
 
-// Both fans start at 50, with a floor of 20, a step of 10, and one percent for each degree.
+// Both fans start at 50, with a floor of 20, a step of 10, and one percent for each degree. Their
+// files have no newline until the controller writes them.
 fn start() -> Controller {
-  for file in fan_files { Fs.write_file(file, "50\n") }
+  for file in fan_files { Fs.write_file(file, "50") }
   Controller(grants.fake_folder(), [sensor("cpu")], fan_files.map(file => fan(file, ["cpu"])))
 }
 
@@ -133,7 +134,8 @@ test "however saves fail or run late, each duty is known and no fan jumps" (trou
     before = duties()
     report = tick_in(edit controller, trouble)
     for at, held in duties() {
-      expect report.fans[at].written is some(duty) and duty == held
+      was_written = Fs.files[fan_files[at]].ends_with("\n")
+      expect report.fans[at].written == if was_written { Duty.of(held) } else { none }
       expect (held - before[at]).abs() <= 10 or (trouble.weather is :garbled and held == 100)
       if report.outcome is :rolled_back { expect held == before[at] }
     }

@@ -68,7 +68,7 @@ pub fn Controller.new(take root: grants.Writable, sensors: [Sensor], fans: [Fan]
   }
 
   claim if succeeds {
-    every at, fan in fans { result.levels[at] == Level.exactly(fan.initial_duty) }
+    every at, fan in fans { result.levels[at] == Level.assumed(fan.initial_duty) }
   }
 
   claim if succeeds {
@@ -83,7 +83,7 @@ pub fn Controller.new(take root: grants.Writable, sensors: [Sensor], fans: [Fan]
 
   layout = Layout(sensors, fans)
   pins = List<Duty?>.filled(layout.fans.size, none)
-  levels = layout.fans.map(fan => Level.exactly(fan.initial_duty))
+  levels = layout.fans.map(fan => Level.assumed(fan.initial_duty))
   histories = layout.fans.map(fan => History(fan))
   Controller { root, layout, pins, levels, histories }
 }

@@ -63,7 +63,7 @@ test "a tick that's rolled back doesn't count as a step" {
   for _ in 0..3 {
     report = controller.tick()
     expect report.outcome == :rolled_back and report.problems == [:write_failed("rear", :denied)]
-    expect report.fans.all(each => each.target == 90 and each.written == 50)
+    expect report.fans.map(each => (each.target, each.written)) == [(90, 50), (90, none)]
     expect duties() == ["50", "50"]
   }
 

@@ -7,12 +7,24 @@ import ./zones { Demand, Request, demand_of, has_bad_sensor, is_hottest }
 
 // What a duty file holds, as far as we know. The two ends differ only after a write that may or may
 // not have taken effect.
-pub data Level { low: Duty, high: Duty } where low <= high
+pub data Level {
+  low: Duty,
+  high: Duty,
+  is_assumed: Bool = false,  // No write is known to have reached the file yet.
+} where low <= high
 
 pub fn Level.exactly(duty: Duty) -> Level { Level { low: duty, high: duty } }
 
+pub fn Level.assumed(duty: Duty) -> Level { Level { low: duty, high: duty, is_assumed: true } }
+
+// The duty to step from, unless it's in doubt.
 pub fn Level.known(self) -> Duty? {
   if @low == @high { @low } else { none }
+}
+
+// The duty that the controller is known to have left in the file.
+pub fn Level.written(self) -> Duty? {
+  if @is_assumed { none } else { @known() }
 }
 
 // What a fan carries over from the ticks that applied.

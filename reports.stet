@@ -13,8 +13,8 @@ pub data Report {
 pub data FanReport {
   file: Text,
   target: Duty,
-  // What its file is left with, which after a rollback is the previous duty. It's none if a failed
-  // write has left that in doubt.
+  // What its file is left with, which after a rollback is the previous duty. It's none until the
+  // controller has put a duty there, and while a failed write leaves that in doubt.
   written: Duty?,
   reason: Reason,
 }

@@ -11,7 +11,8 @@ import ./reports {
 import ./sensors { Sensors, read_all, was_read_as }
 import ./writes {
   Change, all_writes_worked, apply, covers_file, has_previous_duty, has_unconfirmed_write,
-  is_named_not_restored, is_true_of_writes, restore_failed, was_canceled, was_left_at,
+  is_named_not_restored, is_true_of_puts, is_true_of_writes, restore_failed, was_canceled,
+  was_left_at,
 }
 
 // There's a level for each fan, and none of them is below its fan's floor. Only a jump to full
@@ -126,11 +127,13 @@ pub fn run_tick(
       or has_unconfirmed_write(fan.file)
   }
 
-  // The report gives each duty that isn't in doubt, and names each fan that wasn't restored.
+  // The report gives each duty that the controller wrote and that isn't in doubt, and no other. It
+  // names each fan that wasn't restored.
+  claim every at, fan in layout.fans { is_true_of_puts(levels[at], fan.file, (old levels)[at]) }
   claim every at, _ in layout.fans {
     match result.fans[at].written {
-      some(duty) => levels[at].low == duty and levels[at].high == duty
-      none => levels[at].low < levels[at].high
+      some(duty) => not levels[at].is_assumed and levels[at].low == duty and levels[at].high == duty
+      none => levels[at].is_assumed or levels[at].low < levels[at].high
     }
   }
 
@@ -175,7 +178,7 @@ pub fn run_tick(
     fans: List.filled_by(fans.size, at => FanReport {
       file: fans[at].file,
       target: plans[at].target,
-      written: levels[at].known(),
+      written: levels[at].written(),
       reason: plans[at].reason,
     }),
     problems: sensor_problems(readings) + settled.problems,

@@ -17,7 +17,7 @@ table Weather | contents: Str {
 // What a controller keeps between ticks.
 data State {
   pins: List<Duty?> = [none, none],
-  levels: List<Level> = [Level.exactly(50), Level.exactly(50)],
+  levels: List<Level> = [Level.assumed(50), Level.assumed(50)],
   histories: List<History> = fans.map(each => History(each)),
 }
 
@@ -40,7 +40,7 @@ test "after a restore is refused, the next tick steps from the duty that stayed"
   var state = State {}
   report = tick(edit state, :hot, [:works, :refused, :refused])
   expect report.problems == [:write_failed("b", :denied), :not_restored("a", :denied)]
-  expect report.fans.map(each => each.written) == [60, 50]
+  expect report.fans.map(each => each.written) == [60, none]
 
   _ = tick(edit state, :cold, [])
   expect Duties.files.values() == [50, 40]
@@ -94,7 +94,7 @@ test "over any run of failing ticks, no fan jumps and each report is true" (tick
         expect change == 0 or (in_doubt[at] and change > 0)
       }
 
-      in_doubt[at] = report.fans[at].written is none
+      in_doubt[at] = report.fans[at].written is none and (in_doubt[at] or is_named)
       may_have_jumped[at] = in_doubt[at] and (may_have_jumped[at] or weather is :garbled)
     }
   }

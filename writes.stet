@@ -59,6 +59,11 @@ pub fn apply(root: grants.Writable, changes: [Change]) -> Settled {
     level.low == level.high or level == change.before or has_unconfirmed_write(change.file)
   }
 
+  // A level only stops being assumed once a write has replaced its file, and then it's that duty.
+  claim every at, change in changes {
+    is_true_of_puts(result.levels[at], change.file, change.before)
+  }
+
   // A tick that fails names each fan that it may have left at another duty.
   claim if result.outcome is not :applied {
     every change in changes {
@@ -135,7 +140,7 @@ fn roll_back(
   claim (result.outcome is :rolled_back) == all_writes_worked()
   claim if result.outcome is :rolled_back {
     every at in 0..(old pending).touched {
-      (old pending).levels[at] == Level.exactly(changes[at].before.high)
+      (old pending).levels[at].known() == changes[at].before.high
         or Duties.write(file: changes[at].file) called
     }
   }
@@ -143,11 +148,12 @@ fn roll_back(
   claim if result.outcome is :rolled_back {
     every at, change in changes {
       result.levels[at]
-        == if at < (old pending).touched {
-          Level.exactly(change.before.high)
-        } else {
-          (old pending).levels[at]
-        }
+        == if at < (old pending).touched
+            and (old pending).levels[at].known() != change.before.high {
+              Level.exactly(change.before.high)
+            } else {
+              (old pending).levels[at]
+            }
     }
   }
 
@@ -160,13 +166,14 @@ fn roll_back(
     previous = change.before.high
     result.levels[at] == had
       or result.levels[at] == Level.exactly(previous)
-      or result.levels[at] == Level { low: min(had.low, previous), high: max(had.high, previous) }
+      or result.levels[at]
+        == Level { ..had, low: min(had.low, previous), high: max(had.high, previous) }
   }
 
   claim every at, change in changes {
     had = (old pending).levels[at]
     previous = change.before.high
-    if at >= (old pending).touched or had == Level.exactly(previous) {
+    if at >= (old pending).touched or had.known() == previous {
       Duties.write(file: change.file) never called and result.levels[at] == had
     } else {
       last Duties.write(file: change.file, duty: duty) returned answer
@@ -190,7 +197,7 @@ fn roll_back(
   for at, change in changes[..touched] {
     // If the previous duty was in doubt, the faster one is the safe one to go back to.
     previous = change.before.high
-    if settled.levels[at] == Level.exactly(previous) { continue }
+    if settled.levels[at].known() == previous { continue }
 
     // This has to run even if a cancel or a deadline is what made the write fail.
     answer = as_cleanup(() => Duties.write(root, change.file, previous))
@@ -209,6 +216,7 @@ fn level_after(before: Level, duty: Duty, answer: Duties.write) -> Level {
     :done | :unsynced(_) => Level.exactly(duty)
     :refused(_) => before
     :unconfirmed(_) | :timed_out | :canceled | :malformed => Level {
+      ..before,
       low: min(before.low, duty),
       high: max(before.high, duty),
     }
@@ -270,11 +278,25 @@ pub spec fn covers_file(level: Level, file: Str, before: Level) -> Bool {
     and level.low == written
     and level.high == written
 
-  was_replaced = any Duties.write(_, written_file, _) returned answer {
+  is_last_written or (covers_writes and (covers_before or was_replaced(file)))
+}
+
+spec fn was_replaced(file: Str) -> Bool {
+  any Duties.write(_, written_file, _) returned answer {
     written_file == file and answer is :done | :unsynced(_)
   }
+}
 
-  is_last_written or (covers_writes and (covers_before or was_replaced))
+// The level is assumed just until a write replaces the file. Any duty that it gives as written was
+// put there by one of these writes, or `before` gave it too.
+pub spec fn is_true_of_puts(level: Level, file: Str, before: Level) -> Bool {
+  level.is_assumed == (before.is_assumed and not was_replaced(file))
+    and if level.written() is some(duty) {
+      before.written() == duty
+        or any Duties.write(_, written_file, put) returned answer {
+          written_file == file and put == duty and answer is :done | :unsynced(_)
+        }
+    }
 }
 
 // A write to the file failed without saying whether it took effect.

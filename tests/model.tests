@@ -220,7 +220,8 @@ test "whatever the disk does, no fan is harmed and the report is true" {
         // Once a write and its restore have both gone unanswered, nothing says which duty the file
         // has, and the faster one counts as the previous duty.
         if report.outcome is :rolled_back { expect change == 0 or (in_doubt[at] and change > 0) }
-        in_doubt[at] = report.fans[at].written is none
+        is_named = report.problems.any(one => one is :not_restored(file, _) and file == each.file)
+        in_doubt[at] = report.fans[at].written is none and (in_doubt[at] or is_named)
         may_owe_a_jump[at] = in_doubt[at] and is_blind
       }
     }

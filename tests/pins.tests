@@ -37,7 +37,7 @@ fn duties_at(edit controller: Controller, readings: [Celsius?]) -> List<Duty?> {
   })
 }
 
-fn undelayed(target: Duty, written: Duty, set_by: Cause) -> FanReport {
+fn undelayed(target: Duty, written: Duty?, set_by: Cause) -> FanReport {
   FanReport { file: "fan", target, written, reason: Reason { set_by, is_delayed: false } }
 }
 
@@ -106,7 +106,7 @@ test "a pin lasts through a tick that fails" {
   controller.pin("fan", 50)
   fancurve.break_file("fan")
   report = tick(edit controller, 60)
-  expect report.outcome == :rolled_back and report.fans[0] == undelayed(50, 70, :pin)
+  expect report.outcome == :rolled_back and report.fans[0] == undelayed(50, none, :pin)
 
   fancurve.mend_file("fan")
   expect duties_at(edit controller, [60]) == [50]
