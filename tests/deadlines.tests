@@ -1,7 +1,7 @@
-// Ticks that have a deadline, on a tree whose reads hang.
+// Ticks that have a deadline, on a tree whose reads or writes hang.
 import fancurve { Controller, Report, Sensor }
 import sim { Sim }
-import system { At }
+import system { At, OpenFile }
 import tasks
 import ./bench { duties, fans, start }
 
@@ -135,4 +135,32 @@ test "a tick that's canceled while a read hangs changes no fan" {
   }
 
   expect duties(2) == [50, 50]
+}
+
+// One sync hangs, after this many have worked.
+type HungSync { syncs_before: Int }
+
+HungSync is Disk {
+  forward open, open_like, open_to_change, open_above, save_target, draft, draft_in_turn, draft_like
+  forward create_to_replace, publish, copy_range, read_at, read_at_yielding, write_at, sync, resize
+  forward reserve, truncate_and_reopen, size, stat_file, lock, is_locked, sync_parent, unlink
+  forward keep_open, free_space, close, real_path
+
+  fn sync_yielding(edit self, file: OpenFile, whole: Bool) -> Disk.sync_yielding {
+    @syncs_before -= 1
+    if @syncs_before == -1 and tasks.sleep(1h) is not :woke { return :canceled }
+    Disk.sync_yielding(file, whole)
+  }
+}
+
+test "a write that hangs is reported at the deadline, and the tick rolls back" {
+  var controller = start(3)
+  fancurve.set_contents("b", "ERR\n")
+
+  // A save syncs its new file before the rename, and the folder after it.
+  (report, took) = with Disk = (HungSync { syncs_before: 2 }) { tick_within(2s, edit controller) }
+  expect report.outcome == :rolled_back and 2s <= took < 2.2s
+  expect report.problems == [:garbled("b"), :write_failed("B", :busy)]
+  expect duties(3) == [50, 50, 50]
+  expect report.fans.map(fan => fan.written) == [50, none, none]
 }
