@@ -31,7 +31,9 @@ fn new_controller(take root: grants.Writable) -> Controller {
 fn main() {
   var controller = new_controller(grants.writable("./tree"))
   while tasks.sleep(2s) is :woke {
-    for problem in controller.tick().problems { Log.line("{problem}") }
+    // Without a deadline, a write that hangs would hold up every fan, and nothing would say so.
+    report = tasks.limit_waits(2s, () => controller.tick())
+    for problem in report.problems { Log.line("{problem}") }
   }
 }
 ```
@@ -68,6 +70,11 @@ returns a report:
 
 **Watch the problems.** A tick is all or nothing, so while one duty file can't be written, no fan
 changes, not even to full speed.
+
+**Give each tick a deadline, since that's the only limit on a write.** Only you know how long is too
+long. Without one, a write that hangs holds up every fan, even from full speed, and nothing reports
+the wait. With one, the tick rolls back at the deadline and names the fan. Allow at least twice what
+your disk needs to write every fan, or a hung read can leave too little time for that.
 
 **A tick with a deadline reads for at most half of the time that it began with.** A sensor that
 hasn't been read by then counts as unreadable, and the tick goes on to write. Sensors are read in
@@ -130,7 +137,8 @@ it by its file.
 fn listen_to_rear_fan(edit controller: Controller) {
   controller.pin("fans/rear", 50)
   for _ in 0..30 {
-    for problem in controller.tick().problems { Log.line("{problem}") }
+    report = tasks.limit_waits(2s, () => controller.tick())
+    for problem in report.problems { Log.line("{problem}") }
     if tasks.sleep(2s) is not :woke { break }
   }
 

@@ -8,9 +8,9 @@ import ./samples { fan, sensor }
 with Fs, Disk = FakeDisk.new()
 
 // Each sync takes this long.
-type SlowDisk { delay: Duration }
+pub data SlowDisk { delay: Duration }
 
-SlowDisk is Disk {
+pub SlowDisk is Disk {
   forward open, open_like, open_to_change, open_above, save_target, draft, draft_in_turn, draft_like
   forward create_to_replace, publish, copy_range, read_at, read_at_yielding, write_at, sync, resize
   forward reserve, truncate_and_reopen, size, stat_file, lock, is_locked, sync_parent, unlink

@@ -1,7 +1,7 @@
 // Reads the temperature files in a sensor tree, and writes its fans' duty files.
 //
 //     var controller = Controller(grants.writable("./tree"), sensors, fans)
-//     report = controller.tick()
+//     report = tasks.limit_waits(2s, () => controller.tick())
 
 pub module
 
@@ -118,7 +118,7 @@ fn Controller.position_of(self, file: Str) -> Size fails UnknownFan {
 
 // Reads every sensor, and moves every fan toward its target. It never fails, so that a control loop
 // keeps going. Whatever went wrong is in the report. If it has a deadline, its reads end once half
-// of its time has gone.
+// of its time has gone. Nothing but that deadline limits a write.
 pub fn Controller.tick(edit self) -> Report uses Clock, files, tasks {
   // It's one call of `run_tick`, on the state that the last one left, and its report is passed on.
   claim run_tick.calls.size == 1

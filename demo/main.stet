@@ -49,7 +49,7 @@ fn main() -> u8 {
   var controller = Controller(grants.writable("{root}"), sensors, fans)
   for tick in 0..ticks {
     if tick > 0 and tasks.sleep(1s) is not :woke { break }
-    print_report(controller.tick())
+    print_report(tasks.limit_waits(10s, () => controller.tick()))
   }
 
   0

@@ -1,4 +1,5 @@
 import system { FakeEnv, FakeLog, FakeStdout }
+import ../bad_disk { SlowDisk }
 
 test "the demo steps its fans down from full speed" with fancurve {
   fancurve.set_temperature("tree/sensors/cpu", 60)
@@ -25,4 +26,17 @@ test "the demo steps its fans down from full speed" with fancurve {
   ]
 
   expect fancurve.duty_of("tree/fans/rear") == 70
+}
+
+test "the demo reports a write that hangs" with fancurve {
+  for sensor in sensors { fancurve.set_temperature("tree/{sensor.file}", 40) }
+  for fan in fans { fancurve.set_duty("tree/{fan.file}", 100) }
+
+  var env = FakeEnv.new(), stdout = FakeStdout.new()
+  env.arguments = ["tree", "1"]
+  with Env = env, Console = edit stdout, Log = FakeLog.new(), Disk = (SlowDisk { delay: 1h }) {
+    expect main() == 0
+  }
+
+  expect stdout.out.starts_with("problem: the fan fans/front can't be written: it's busy\n")
 }
