@@ -2,7 +2,8 @@
 // saying `with fancurve`. Time is simulated in tests, so sleeping makes a reading stale at no cost.
 //
 // The tree is the working folder of a fake disk. So to test a `main` that opens "./tree" itself,
-// give these functions paths such as "tree/sensors/cpu".
+// give these functions paths such as "./tree/sensors/cpu". They take any spelling that a root can
+// have, so "tree/sensors/cpu" is the same file.
 import grants
 import system { FakeDisk }
 
@@ -22,12 +23,32 @@ pub fn set_contents(file: Str, contents: [u8]) { Fs.write_file(file, contents) }
 
 // Returns none if the file is missing or doesn't hold a duty.
 pub fn duty_of(file: Str) -> Duty? {
-  contents = try Fs.files.get(file)
-  Duty.of(try contents.trim().to_int())
+  // The disk lists a file as it was spelled when it was set, until a save replaces it.
+  wanted = resolved(file)
+  for listed, contents in Fs.files {
+    if resolved(listed) == wanted { return Duty.of(try contents.trim().to_int()) }
+  }
+
+  none
 }
 
 // Makes a controller's reads and writes of a file fail with `:denied`, until it's mended. The
 // functions above still work on it.
-pub fn break_file(file: Str) { Fs.denied.push(file) }
+pub fn break_file(file: Str) { Fs.denied.push(resolved(file)) }
 
-pub fn mend_file(file: Str) { Fs.denied.retain(broken => broken != file) }
+pub fn mend_file(file: Str) { Fs.denied.retain(broken => broken != resolved(file)) }
+
+// Returns the fake disk's own spelling of a path. That's relative to its working folder, /here, if
+// it's in there, and otherwise absolute.
+fn resolved(path: Str) -> Text {
+  var names: List<Text> = if path.starts_with("/") { [] } else { ["here"] }
+  for name in path.split('/') {
+    match name {
+      "" | "." => {}
+      ".." => _ = names.pop()
+      else => names.push(name)
+    }
+  }
+
+  if names is ["here", _, ..] { names[1..].join("/") } else { "/" + names.join("/") }
+}
