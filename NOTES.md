@@ -1,13 +1,6 @@
 # Notes
 
 ## Open questions about the spec
-The ticket says that a pinned fan goes to its pin and stays there. In three cases that would break a
-rule below, so the rule is kept. Is each of these what you want?
-- **A bad sensor.** A pinned fan still goes to full speed (rule 1), which spoils a noise measurement.
-- **A pin that's more than a step away.** The fan takes several ticks to get there (rule 2).
-- **A pin below the floor.** It's accepted, and the fan runs at its floor (rule 3). It could be
-  refused instead.
-
 **Should a limited root be refused?** A root that's limited by `restrict_to` or `with_max_file_size`
 can't open files, so rule 10 can't be made certain there. Its sensors are read twice by name, which
 is fooled if a file is swapped out and back during both reads, as two files that trade places every
