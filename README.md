@@ -45,7 +45,8 @@ fn main() {
 - **A temperature is judged by its own date,** even if its file is replaced during the read, since
   both come from one open file. A root that you've limited by `restrict_to` or `with_max_file_size`
   can't open files, so there the sensor is read twice by its name. That can be fooled by a file
-  that's swapped out and back during both reads.
+  that's swapped out and back during both reads, and a file that's replaced faster than it can be
+  read twice counts as unreadable.
 - **A duty file** gets a whole percentage and a newline. It has to exist already. Each tick replaces
   it by a rename from a hidden file, so the controller needs to write in its folder too.
 - **Each fan needs a file of its own.** Two paths can lead to one file, through a linked folder or on
@@ -271,7 +272,8 @@ These too are only tested, against a plain model, on a simulated disk that fails
 - parsing a temperature, and telling whether a path is plain
 - that a good sensor file does get read, and a good duty file does get written
 - that one slow sensor doesn't make a good one look stale
-- that a sensor which is being replaced gets its own date, and stays fresh if every version is
+- that a sensor which is being replaced gets its own date, and that under a root that isn't limited,
+  renaming fresh readings into place never makes it count as bad
 - refusing a link, a pipe or an oversized file, and giving up on a read that hangs
 - that a duty isn't left in doubt as long as its file can be looked up
 - noticing a cancel or a deadline, and ending the reads when half of a tick's time has gone
