@@ -91,6 +91,9 @@ read can hang too.
 to write every fan, keep the tick from being cut short, with
 `tasks.uncanceled(10m, () => controller.tick())`.
 
+**A program that's stopped in a tick doesn't roll back.** Ctrl-C and SIGTERM don't cancel a tick, so
+like a kill they can leave only some fans changed. Each duty file has its old duty or its new one.
+
 ## Zones, margins and delays
 45 degrees is mild for a CPU and an emergency at an inlet, so a fan can have a zone for each. Its own
 `watches`, `curve` and `margin` are its zone 0, and its `extra_zones` are numbered from 1. Its target
@@ -128,7 +131,7 @@ such as:
 > the target was set by zone 0, held at 61 degrees, whose hottest sensor is sensors/cpu, and the
 > delay kept the fan from slowing
 
-NOTES.md has the exact rules.
+NOTES.md says how ties are settled, and which ticks count toward a delay.
 
 ## Pinning a fan
 To measure a bench's noise, or to listen for a worn bearing, pin a fan at a duty between ticks. Name
@@ -225,9 +228,9 @@ and writes fail. The rules on what a duty file holds rest on two things that are
 **Zones, margins and delays**
 - From the same duty, pin and readings, a fan gets at least the duty that it would get with no margins
   and no delay, whatever it has held or counted so far.
-- In a tick that applies, each zone's held temperature starts, rises, falls or is forgotten as
-  NOTES.md says, whatever the fan's other zones do, and whether or not it's pinned. It ends up no
-  lower than the hottest reading, and at most the margin above it.
+- In a tick that applies, each zone's held temperature rises and falls as described above, and starts
+  or is forgotten as NOTES.md says, whatever the fan's other zones do, and whether or not it's
+  pinned. It ends up no lower than the hottest reading, and at most the margin above it.
 - A fan is delayed just in the first `delay` ticks in a row whose target is below its duty, and then
   keeps that duty. It's never delayed while it's pinned or its duty is in doubt, and a tick that
   applies while it's pinned resets its count.
