@@ -2,7 +2,7 @@ import file_details
 import io
 import system { At, FakeDisk }
 import ./fancurve { Controller }
-import ./samples { fan, sensor }
+import ./tests/helpers/fixtures { fan, sensor }
 
 with Fs, Disk, FileInfo, FileControl = FakeDisk.new()
 

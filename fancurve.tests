@@ -1,23 +1,14 @@
 import system { At, FakeDisk }
 import tasks
-import ./samples { fan, sensor }
+import ./tests/helpers/fixtures { fan, sensor }
+import ./tests/helpers/trees { duties, start }
 
 with Fs, Disk = FakeDisk.new()
 
-// Both fans start at 50, with a floor of 20, a step of 10, and one percent for each degree.
-fn start() -> Controller {
-  for file in ["cpu", "gpu", "room"] { Fs.write_file(file, "50\n") }
-  for file in ["front", "rear"] { Fs.write_file(file, "50\n") }
-  sensors = [sensor("cpu"), sensor("gpu"), sensor("room")]
-  Controller(grants.fake_folder(), sensors, [fan("front", ["cpu"]), fan("rear", ["cpu", "gpu"])])
-}
-
-fn duties() -> List<Text> {
-  ["front", "rear"].map(file => Fs.files[file].trim().utf8_lossy())
-}
+const fans: List<Fan> = [fan("front", ["cpu"]), fan("rear", ["cpu", "gpu"])]
 
 test "a tick reports its readings, targets and written duties" {
-  var controller = start()
+  var controller = start(fans, unwatched: ["room"])
   Fs.write_file("cpu", "44.5\n")
   Fs.write_file("gpu", "83\n")
   by_cpu = Reason { set_by: :zone(0, "cpu", 44.5), is_delayed: false }
@@ -32,48 +23,48 @@ test "a tick reports its readings, targets and written duties" {
     problems: [],
   }
 
-  expect duties() == ["45", "60"]
+  expect duties(fans) == [45, 60]
 }
 
 test "a fan goes to full speed when its sensor goes stale, and steps down when it's back" {
-  var controller = start()
+  var controller = start(fans, unwatched: ["room"])
   _ = tasks.sleep(11s)
   for file in ["cpu", "room"] { Fs.write_file(file, "50\n") }
   expect controller.tick().problems is [:stale("gpu", _)]
-  expect duties() == ["50", "100"]
+  expect duties(fans) == [50, 100]
 
   Fs.write_file("gpu", "50\n")
-  for rear in ["90", "80", "70", "60", "50", "50"] {
+  for rear in [90, 80, 70, 60, 50, 50] {
     expect controller.tick().problems.is_empty()
-    expect duties() == ["50", rear]
+    expect duties(fans) == [50, Duty(rear)]
   }
 }
 
 test "a bad sensor that no fan watches is only reported" {
-  var controller = start()
+  var controller = start(fans, unwatched: ["room"])
   Fs.write_file("room", "warm\n")
   expect controller.tick().problems == [:garbled("room")]
-  expect duties() == ["50", "50"]
+  expect duties(fans) == [50, 50]
 }
 
 test "a tick that's rolled back doesn't count as a step" {
-  var controller = start()
+  var controller = start(fans, unwatched: ["room"])
   Fs.write_file("cpu", "90\n")
   Fs.denied.push("rear")
   for _ in 0..3 {
     report = controller.tick()
     expect report.outcome == :rolled_back and report.problems == [:write_failed("rear", :denied)]
     expect report.fans.map(each => (each.target, each.written)) == [(90, 50), (90, none)]
-    expect duties() == ["50", "50"]
+    expect duties(fans) == [50, 50]
   }
 
   Fs.denied.clear()
   expect controller.tick().outcome == :applied
-  expect duties() == ["60", "60"]
+  expect duties(fans) == [60, 60]
 }
 
 test "a fan is taken to start at full speed, unless it's told otherwise" {
-  _ = start()
+  _ = start(fans)
   front = Fan { file: "front", watches: ["cpu"], curve: fan("", []).curve, floor: 20, step: 10 }
   var controller = Controller(grants.fake_folder(), [sensor("cpu")], [front])
   expect controller.tick().fans[0].written == 90
@@ -85,7 +76,7 @@ test "a tick with no sensors or fans does nothing" {
 }
 
 test "a tick reads the sensor files alone, and changes nothing but the duty files" {
-  var controller = start()
+  var controller = start(fans, unwatched: ["room"])
   Fs.write_file("cpu", "90\n")
   Fs.write_file("notes", "not the controller's\n")
   var expected = copy Fs.files
@@ -97,7 +88,7 @@ test "a tick reads the sensor files alone, and changes nothing but the duty file
 }
 
 test "a tick that's canceled between its writes rolls back" {
-  var controller = start()
+  var controller = start(fans, unwatched: ["room"])
   Fs.write_file("cpu", "90\n")
   (report, _) = tasks.race(
     () => controller.tick(),
@@ -107,11 +98,11 @@ test "a tick that's canceled between its writes rolls back" {
   )
 
   expect report.outcome == :rolled_back and report.problems == [:write_failed("rear", :canceled)]
-  expect duties() == ["50", "50"]
+  expect duties(fans) == [50, 50]
 }
 
 test "a power cut at any point in a tick leaves each file with its old duty or its new one" {
-  var controller = start()
+  var controller = start(fans, unwatched: ["room"])
   Fs.write_file("cpu", "90\n")
   _ = controller.tick()
   changes_in_a_tick = Fs.changes_tried
@@ -119,8 +110,8 @@ test "a power cut at any point in a tick leaves each file with its old duty or i
   Disk.power_loss_after = each(0..=changes_in_a_tick)
   report = controller.tick()
   Disk.restart(each(0..8))
-  expect duties().all(duty => duty == "60" or duty == "70")
-  if report.outcome is :applied { expect duties() == ["70", "70"] }
+  expect duties(fans).all(duty => duty == 60 or duty == 70)
+  if report.outcome is :applied { expect duties(fans) == [70, 70] }
 }
 
 // Each read of the file "room" takes 8 s.
@@ -139,11 +130,11 @@ SlowRoom is Fs {
 }
 
 test "a fan isn't slowed by a reading that went stale while another sensor was read" {
-  var controller = start()
+  var controller = start(fans, unwatched: ["room"])
   for file in ["cpu", "gpu"] { Fs.write_file(file, "30\n") }
   _ = tasks.sleep(5s)
   Fs.write_file("room", "21\n")
   report = with Fs = (SlowRoom {}) { controller.tick() }
-  expect duties() == ["100", "100"]
+  expect duties(fans) == [100, 100]
   expect report.problems is [:stale("cpu", _), :stale("gpu", _)]
 }

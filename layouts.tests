@@ -1,4 +1,4 @@
-import ./samples { fan, sensor }
+import ./tests/helpers/fixtures { fan, sensor }
 
 test "fans may share a sensor, and a sensor needn't be watched" {
   sensors = [sensor("rack1/cpu"), sensor("rack1/.inlet"), sensor("room")]

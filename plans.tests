@@ -1,5 +1,5 @@
 import ./layouts { Zone }
-import ./samples { fan }
+import ./tests/helpers/fixtures { fan }
 
 // The fan has a floor of 20 and a step of 10, and its curve gives one percent for each degree.
 // Returns its target and its duty.

@@ -1,6 +1,6 @@
 import file_details
 import system { FakeDisk }
-import ./samples { sensor }
+import ./tests/helpers/fixtures { sensor }
 
 with Fs, Disk, FileInfo, FileControl = FakeDisk.new()
 

@@ -1,18 +1,11 @@
 import ./fake_duties { FakeDuties, Fate }
-import ./samples { fan, sensor }
+import ./tests/helpers/fixtures { Weather, contents_for, fan, sensor }
 import ./sensors { Sample }
 
 // Both fans watch one sensor. They start at 50, with a floor of 20 and a step of 10.
 const fans: List<Fan> = [fan("a", ["cpu"]), fan("b", ["cpu"])]
 
 with Duties = FakeDuties { files: Map.of_pairs([("a", 50), ("b", 50)]) }
-
-table Weather | contents: Str {
-  cold        | "0"
-  mild        | "54"
-  hot         | "100"
-  garbled     | "ERR"
-}
 
 // What a controller keeps between ticks.
 data State {
@@ -22,7 +15,8 @@ data State {
 }
 
 fn tick(edit state: State, weather: Weather, fates: [Fate]) -> Report {
-  sample = Sample { contents: copy weather.contents.bytes, modified: Clock.now() }
+  contents = contents_for(weather.temperature).into_bytes()
+  sample = Sample { contents, modified: Clock.now() }
   Sensors.read.answer_next(:ok(sample))
   Duties.fates = copy fates
   var root = grants.fake_folder()

@@ -1,11 +1,14 @@
 // Ticks that have a deadline, on a tree whose reads or writes hang.
-import fancurve { Controller, Report, Sensor }
+import fancurve { Controller, Fan, Report, Sensor }
 import sim { Sim }
 import system { At, OpenFile }
 import tasks
-import ./bench { duties, fans, start }
+import ./helpers/fixtures { fan_a, fan_b, fan_c }
+import ./helpers/trees { duties, start }
 
 with fancurve
+
+const fans: List<Fan> = [fan_a, fan_b, fan_c]
 
 // Each of these files takes this long to read. The first look at any file blocks for `first_look`.
 type SlowReads { delays: Map<Text, Duration>, first_look: Duration = 0s }
@@ -42,26 +45,26 @@ fn tick_within(deadline: Duration, edit controller: Controller) -> (Report, Dura
 }
 
 test "a hung sensor sends its fan to full speed within the deadline, and another fan speeds up" {
-  var controller = start(2)
+  var controller = start(fans[..2], temperature: 95)
   for duty in [60, 70] {
     (report, took) = with Fs = hanging(["b"]) { tick_within(2s, edit controller) }
     expect report.outcome == :applied and 1s <= took < 1.2s
     expect report.problems == [:unreadable("b", :busy)]
-    expect duties(2) == [fancurve.Duty(duty), 100]
+    expect duties(fans[..2]) == [fancurve.Duty(duty), 100]
   }
 }
 
 test "a sensor that's listed after a hung one has no time left, and counts as unreadable" {
-  var controller = start(2)
+  var controller = start(fans[..2], temperature: 95)
   (report, _) = with Fs = hanging(["a"]) { tick_within(2s, edit controller) }
-  expect report.outcome == :applied and duties(2) == [100, 100]
+  expect report.outcome == :applied and duties(fans[..2]) == [100, 100]
   expect report.problems == [:unreadable("a", :busy), :unreadable("b", :canceled)]
 }
 
 test "a tick applies within its deadline though every read hangs" {
-  var controller = start(3)
+  var controller = start(fans, temperature: 95)
   (report, _) = with Fs = hanging(["a", "b", "c"]) { tick_within(2s, edit controller) }
-  expect report.outcome == :applied and duties(3) == [100, 100, 100]
+  expect report.outcome == :applied and duties(fans) == [100, 100, 100]
   expect report.problems is [:unreadable("a", _), :unreadable("b", _), :unreadable("c", _)]
 }
 
@@ -87,7 +90,7 @@ test "however reads hang, they get half of a tick's time and no more, and the ti
   is_slow_to_start: Bool,
 ) {
   sim.set_max_delay(0ms)
-  _ = start(3)
+  _ = start(fans, temperature: 95)
   sensors = List.filled_by(3, at => Sensor {
     file: fans[at].watches[0],
     max_age: probes[at].max_age.length,
@@ -113,7 +116,7 @@ test "however reads hang, they get half of a tick's time and no more, and the ti
       expect reading == :fresh(95)
     }
 
-    expect duties(3)[at] == if reading is :fresh(_) { 60 } else { 100 }
+    expect duties(fans)[at] == if reading is :fresh(_) { 60 } else { 100 }
   }
 
   // No read is cut short early, and none is waited for past its max_age, though it may be repeated.
@@ -121,20 +124,20 @@ test "however reads hang, they get half of a tick's time and no more, and the ti
 }
 
 test "with no deadline, each hung read still gets its sensor's max_age" {
-  var controller = start(3)
+  var controller = start(fans, temperature: 95)
   began = Clock.now()
   report = with Fs = hanging(["a", "b", "c"]) { controller.tick() }
   expect report.outcome == :applied and 30s <= Clock.now() - began < 30.2s
 }
 
 test "a tick that's canceled while a read hangs changes no fan" {
-  var controller = start(2)
+  var controller = start(fans[..2], temperature: 95)
   with Fs = hanging(["b"]) {
     (report, _) = tasks.race(() => tick_within(2s, edit controller).0, () => tasks.sleep(500ms))
     expect report.problems == [:unreadable("b", :canceled), :write_failed("A", :canceled)]
   }
 
-  expect duties(2) == [50, 50]
+  expect duties(fans[..2]) == [50, 50]
 }
 
 // One sync hangs, after this many have worked.
@@ -154,13 +157,13 @@ HungSync is Disk {
 }
 
 test "a write that hangs is reported at the deadline, and the tick rolls back" {
-  var controller = start(3)
+  var controller = start(fans, temperature: 95)
   fancurve.set_contents("b", "ERR\n")
 
   // A save syncs its new file before the rename, and the folder after it.
   (report, took) = with Disk = (HungSync { syncs_before: 2 }) { tick_within(2s, edit controller) }
   expect report.outcome == :rolled_back and 2s <= took < 2.2s
   expect report.problems == [:garbled("b"), :write_failed("B", :busy)]
-  expect duties(3) == [50, 50, 50]
+  expect duties(fans) == [50, 50, 50]
   expect report.fans.map(fan => fan.written) == [50, none, none]
 }

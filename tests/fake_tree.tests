@@ -2,7 +2,7 @@
 import fancurve { Controller }
 import grants
 import system
-import ./bench { fans, sensors }
+import ./helpers/fixtures { fan_a, sensor }
 
 with fancurve
 
@@ -12,7 +12,7 @@ fn expect_helpers_agree(root: Str) {
   fan = "{root}/A"
   fancurve.set_temperature("{root}/a", 80)
   fancurve.set_duty(fan, 50)
-  var controller = Controller(open(root), sensors[..1], fans[..1])
+  var controller = Controller(open(root), [sensor("a")], [fan_a])
   expect controller.tick().outcome == :applied and fancurve.duty_of(fan) == 60
 
   fancurve.break_file(fan)
@@ -55,7 +55,7 @@ test "two paths are one file to the helpers just if they are to the controller" 
   is_same = open(root).readable.stat("A") == open(other).readable.stat("A")
   expect fancurve.duty_of("{root}A") == if is_same { 30 } else { 50 }
 
-  var controller = Controller(open(root), sensors[..1], fans[..1])
+  var controller = Controller(open(root), [sensor("a")], [fan_a])
   expect controller.tick().outcome == :applied
   expect fancurve.duty_of("{other}A") == if is_same { 60 } else { 30 }
 

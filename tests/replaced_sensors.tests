@@ -4,7 +4,7 @@ import file_details
 import grants
 import system { At, FakeDisk, FileAccess, FileTime, OpenFile, OpenMode }
 import tasks
-import ./bench { fans, sensors }
+import ./helpers/fixtures { fan_a, sensor }
 
 with Fs, Disk, FileInfo, FileControl = FakeDisk.new()
 
@@ -94,7 +94,7 @@ fn start(root: Root) -> Controller {
     :small_files => grants.fake_folder().with_max_file_size(100)
   }
 
-  Controller(folder, sensors[..1], fans[..1])
+  Controller(folder, [sensor("a")], [fan_a])
 }
 
 fn interrupted_tick(edit controller: Controller) -> Report {

@@ -1,7 +1,7 @@
 // What the report says is written, before the controller has written every fan.
 import fancurve { Controller, Duty, Fan, Outcome }
 import io
-import ./bench { duties, fans, sensors }
+import ./helpers/fixtures { fan_a, fan_b, fan_c, sensor }
 
 with fancurve
 
@@ -11,13 +11,14 @@ fn tick(edit controller: Controller) -> (Outcome, List<Duty?>) {
 }
 
 test "after a restart, a fan has no written duty until the controller has put one in its file" {
-  for sensor in sensors { fancurve.set_temperature(sensor.file, 30) }
+  fans = [fan_a, fan_b, fan_c].map(fan => Fan { ..fan, initial_duty: 100 })
+  sensors = [sensor("a"), sensor("b"), sensor("c")]
+  for each in sensors { fancurve.set_temperature(each.file, 30) }
   for file in ["A", "C"] { fancurve.set_duty(file, 30) }
-  var controller =
-    Controller(fancurve.fake_root(), sensors, fans.map(fan => Fan { ..fan, initial_duty: 100 }))
+  var controller = Controller(fancurve.fake_root(), sensors, fans)
   for _ in 0..2 {
     expect tick(edit controller) == (:rolled_back, [100, none, none])
-    expect duties(3) == [100, none, 30]
+    expect fans.map(fan => fancurve.duty_of(fan.file)) == [100, none, 30]
   }
 
   fancurve.set_duty("B", 30)
