@@ -1,26 +1,12 @@
 // Runs a controller on a disk whose saves hang or fail, though its files can still be looked up.
-import system { FakeDisk, OpenFile }
+import system { FakeDisk }
 import tasks
 import ./fancurve { Controller, Duty, Fan, Report }
 import ./tests/helpers/fixtures { Weather, fan }
+import ./tests/helpers/slow_disks { SlowSyncs }
 import ./tests/helpers/trees { duties, start, tick_at }
 
 with Fs, Disk = FakeDisk.new()
-
-// Each sync takes this long.
-pub data SlowDisk { delay: Duration }
-
-pub SlowDisk is Disk {
-  forward open, open_like, open_to_change, open_above, save_target, draft, draft_in_turn, draft_like
-  forward create_to_replace, publish, copy_range, read_at, read_at_yielding, write_at, sync, resize
-  forward reserve, truncate_and_reopen, size, stat_file, lock, is_locked, sync_parent, unlink
-  forward keep_open, free_space, close, real_path
-
-  fn sync_yielding(self, file: OpenFile, whole: Bool) -> Disk.sync_yielding {
-    if tasks.sleep(@delay) is not :woke { return :canceled }
-    Disk.sync_yielding(file, whole)
-  }
-}
 
 const fans: List<Fan> = [fan("front", ["cpu"]), fan("rear", ["cpu"])]
 
@@ -41,7 +27,7 @@ test "a fan doesn't jump after a tick that began long past its deadline" {
 
 test "a fan doesn't jump after a save that hung past the tick's deadline" {
   var controller = start(fans)
-  _ = with Disk = (SlowDisk { delay: 1m }) {
+  _ = with Disk = (SlowSyncs { delay: 1m }) {
     tasks.limit_waits(1s, () => tick_at(edit controller, none))
   }
 
@@ -65,7 +51,7 @@ test "a fan doesn't jump after a restore that reached its file but couldn't be s
 
 test "a rollback has 5 s after a deadline, and a tick that's uncanceled isn't cut short" {
   var controller = start(fans)
-  with Disk = (SlowDisk { delay: 1m }) {
+  with Disk = (SlowSyncs { delay: 1m }) {
     // The deadline comes while the rear fan is being saved.
     report = tasks.limit_waits(150s, () => tick_at(edit controller, 90))
     expect report.problems == [:write_failed("rear", :busy), :not_restored("front", :busy)]
@@ -98,7 +84,7 @@ type Troubles = List<Trouble> where it.size <= 4
 
 fn tick_in(edit controller: Controller, trouble: Trouble) -> Report {
   Fs.failing_changes = trouble.failing_changes.map(count => Int(count))
-  with Disk = (SlowDisk { delay: trouble.sync_time.length }) {
+  with Disk = (SlowSyncs { delay: trouble.sync_time.length }) {
     tasks.limit_waits(trouble.deadline.length, () => {
       block_for(trouble.late_by.length)
       tick_at(edit controller, trouble.weather.temperature)

@@ -1,6 +1,7 @@
-import system { At, FakeDisk }
+import system { FakeDisk }
 import tasks
 import ./tests/helpers/fixtures { fan, sensor }
+import ./tests/helpers/slow_disks { SlowReads }
 import ./tests/helpers/trees { duties, start }
 
 with Fs, Disk = FakeDisk.new()
@@ -114,27 +115,12 @@ test "a power cut at any point in a tick leaves each file with its old duty or i
   if report.outcome is :applied { expect duties(fans) == [70, 70] }
 }
 
-// Each read of the file "room" takes 8 s.
-type SlowRoom {}
-
-SlowRoom is Fs {
-  forward begin, prefetch, stat_path, write, list, list_with_stat, rename, remove, mkdir
-  forward mkdir_above
-
-  fn read(self, at: At, max_bytes: Int) -> Fs.read {
-    answer = Fs.read(at, max_bytes)
-    is_room = answer is :ok(contents) and contents == "21\n"
-    if is_room and tasks.sleep(8s) is not :woke { return :canceled }
-    answer
-  }
-}
-
 test "a fan isn't slowed by a reading that went stale while another sensor was read" {
   var controller = start(fans, unwatched: ["room"])
   for file in ["cpu", "gpu"] { Fs.write_file(file, "30\n") }
   _ = tasks.sleep(5s)
   Fs.write_file("room", "21\n")
-  report = with Fs = (SlowRoom {}) { controller.tick() }
+  report = with Fs = (SlowReads { delays: Map.of_pairs([("room", 8s)]) }) { controller.tick() }
   expect duties(fans) == [100, 100]
   expect report.problems is [:stale("cpu", _), :stale("gpu", _)]
 }

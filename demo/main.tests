@@ -1,5 +1,5 @@
 import system { FakeEnv, FakeLog, FakeStdout }
-import ../bad_disk { SlowDisk }
+import ../tests/helpers/slow_disks { SlowSyncs }
 
 test "the demo steps its fans down from full speed" with fancurve {
   fancurve.set_temperature("tree/sensors/cpu", 60)
@@ -34,7 +34,7 @@ test "the demo reports a write that hangs" with fancurve {
 
   var env = FakeEnv.new(), stdout = FakeStdout.new()
   env.arguments = ["tree", "1"]
-  with Env = env, Console = edit stdout, Log = FakeLog.new(), Disk = (SlowDisk { delay: 1h }) {
+  with Env = env, Console = edit stdout, Log = FakeLog.new(), Disk = (SlowSyncs { delay: 1h }) {
     expect main() == 0
   }
 
