@@ -1,7 +1,7 @@
 import system { FakeDisk }
 import tasks
 import ./tests/helpers/fixtures { fan, sensor }
-import ./tests/helpers/slow_disks { SlowReads }
+import ./tests/helpers/slow_disks { SlowReads, name_of }
 import ./tests/helpers/trees { duties, start }
 
 with Fs, Disk = FakeDisk.new()
@@ -85,7 +85,13 @@ test "a tick reads the sensor files alone, and changes nothing but the duty file
 
   _ = controller.tick()
   expect Fs.files == expected
-  expect Fs.read.calls.size == 3 and Disk.read_at.calls.is_empty()
+
+  // Each sensor is read by its name, and then opened and read. That accounts for every read.
+  sensors: List<Text> = ["cpu", "gpu", "room"]
+  expect Fs.read.calls.map(call => name_of(call.args.at)) == sensors
+  expect Disk.open.calls.map(call => name_of(call.args.at)) == sensors
+  expect Disk.open.calls.all(call => call.args.mode is :read)
+  expect Disk.read_at_yielding.calls.size == 3 and Disk.read_at.calls.is_empty()
 }
 
 test "a tick that's canceled between its writes rolls back" {

@@ -27,7 +27,8 @@ pub fn hung_reads(files: [Text]) -> SlowReads {
   SlowReads { delays: Map.of(files, file => (file, 1h)) }
 }
 
-fn name_of(at: At) -> Text {
+// Returns the last name in a path that the fake disk was given.
+pub fn name_of(at: At) -> Text {
   :path(path) = at else panic("a sensor is read by its path")
   path.display().cut_last('/').1 else path.display()
 }
