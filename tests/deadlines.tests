@@ -4,7 +4,7 @@ import sim
 import tasks
 import ./helpers/fixtures { fan_a, fan_b, fan_c }
 import ./helpers/slow_disks { SlowReads, SlowSyncs, hung_reads }
-import ./helpers/trees { duties, start }
+import ./helpers/trees { duties, duty_in, start }
 
 with fancurve
 
@@ -39,6 +39,33 @@ test "a tick applies within its deadline though every read hangs" {
   (report, _) = with Fs = hung_reads(["a", "b", "c"]) { tick_within(2s, edit controller) }
   expect report.outcome == :applied and duties(fans) == [100, 100, 100]
   expect report.problems is [:unreadable("a", _), :unreadable("b", _), :unreadable("c", _)]
+}
+
+test "a hung read sends a pinned fan to full speed, and then it steps back toward its pin" {
+  var controller = start([fan_a, fan_b], temperature: 45)
+  controller.pin("A", 40)
+  _ = controller.tick()
+  expect duty_in("A") == 40
+
+  (hung, _) = with Fs = hung_reads(["a"]) { tick_within(2s, edit controller) }
+  expect hung.outcome == :applied and duty_in("A") == 100
+  expect hung.fans[0].reason.set_by == :bad_sensor("a")
+
+  after = controller.tick().fans[0]
+  expect duty_in("A") == 90 and after.target == 40 and after.reason.set_by == :pin
+}
+
+test "a zone forgets its held temperature if a hung read leaves no time for its sensor" {
+  var controller = start([fan_a, Fan { ..fan_b, margin: 5 }], temperature: 45)
+  fancurve.set_temperature("b", 60)
+  expect controller.tick().fans[1].target == 80 and duty_in("B") == 60
+
+  (hung, _) = with Fs = hung_reads(["a"]) { tick_within(2s, edit controller) }
+  expect hung.readings["b"] is :unreadable(_) and duty_in("B") == 100
+
+  fancurve.set_temperature("b", 57)
+  after = controller.tick().fans[1]
+  expect after.reason.set_by == :zone(0, "b", 57) and after.target == 74 and duty_in("B") == 90
 }
 
 // These are chosen so that no read ends just as its time does.

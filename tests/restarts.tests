@@ -2,6 +2,7 @@
 import fancurve { Controller, Duty, Fan, Outcome }
 import io
 import ./helpers/fixtures { fan_a, fan_b, fan_c, sensor }
+import ./helpers/trees { start }
 
 with fancurve
 
@@ -26,4 +27,20 @@ test "after a restart, a fan has no written duty until the controller has put on
 
   io.remove("A")
   expect tick(edit controller) == (:rolled_back, [90, 90, 90])
+}
+
+test "a first tick that rolls back reports a delay, but doesn't count toward it" {
+  var controller = start([fan_a, Fan { ..fan_b, delay: 1 }], temperature: 45)
+  fancurve.set_temperature("b", 30)
+  io.remove("A")
+  failed = controller.tick()
+  expect failed.outcome == :rolled_back and failed.fans[1].reason.is_delayed
+  expect failed.fans[1].target == 20 and failed.fans[1].written is none
+
+  fancurve.set_duty("A", 50)
+  delayed = controller.tick().fans[1]
+  expect delayed.reason.is_delayed and delayed.written == 50
+
+  slowed = controller.tick().fans[1]
+  expect not slowed.reason.is_delayed and slowed.written == 40
 }
