@@ -36,7 +36,7 @@ pub fn find_refusals(root: grants.Readable, layout: Layout) -> Map<Text, FsError
   again = look_at_all(root, duty_files)
 
   var refusals = Map<Text, FsError>()
-  reasons = judge(first, sensors, again)
+  reasons = reasons_to_refuse(first, sensors, again)
   for at, refusal in reasons {
     invariant every i in 0..at { reasons[i] is none or refusals.has(layout.fans[i].file) }
 
@@ -74,7 +74,7 @@ fn look(root: grants.Readable, file: Str) -> Sighting {
 }
 
 // Returns why each fan mustn't be written, or none if it may be.
-fn judge(fans: [Sighting], sensors: [Sighting], again: [Sighting]) -> List<FsError?> {
+fn reasons_to_refuse(fans: [Sighting], sensors: [Sighting], again: [Sighting]) -> List<FsError?> {
   proved require again.size == fans.size
 
   claim result.size == fans.size

@@ -15,8 +15,9 @@ import ./curves
 import ./duties { Duties, DutyFiles }
 import ./layouts { Layout, fit_together, is_sensor }
 import ./plans { History, Level }
+import ./readings
 import ./reports
-import ./sensors { SensorFiles, Sensors }
+import ./sensor_files { SensorFiles, Sensors }
 import ./ticks { histories_fit, levels_fit, run_tick }
 
 pub type Sensor = layouts.Sensor
@@ -39,7 +40,7 @@ pub type Reason = reports.Reason
 pub type Cause = reports.Cause
 pub type Outcome = reports.Outcome
 pub type Problem = reports.Problem
-pub type Reading = sensors.Reading
+pub type Reading = readings.Reading
 
 // The name that was given to `pin` or `release`, which isn't the file of any of the fans.
 pub data UnknownFan { file: Text }

@@ -1,8 +1,8 @@
 // Decides what duty a fan gets in one tick.
 import ./curves { Celsius, Duty, full_speed }
 import ./layouts { Delay, Fan, Zone, has_no_empty_zone }
+import ./readings { Reading }
 import ./reports { Cause, Reason }
-import ./sensors { Reading }
 import ./zones { Demand, Request, demand_of, has_bad_sensor, is_hottest }
 
 // What a duty file holds, as far as we know. The two ends differ only after a write that may or may

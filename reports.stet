@@ -1,7 +1,7 @@
 // What a tick tells its caller.
 import system { FsError }
 import ./curves { Celsius, Duty }
-import ./sensors { Reading }
+import ./readings { Reading }
 
 pub data Report {
   outcome: Outcome,

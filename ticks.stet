@@ -8,7 +8,8 @@ import ./plans { History, Level, is_blind, plan }
 import ./reports {
   FanReport, Report, agrees_with, is_true_of_readings, names_bad_sensors, sensor_problems,
 }
-import ./sensors { Sensors, read_all, was_read_as }
+import ./sensor_files { Sensors }
+import ./sensors { read_sensors, was_read_as }
 import ./writes {
   Change, all_writes_worked, apply, covers_file, has_previous_duty, has_unconfirmed_write,
   is_named_not_restored, is_true_of_puts, is_true_of_writes, restore_failed, was_canceled,
@@ -66,7 +67,7 @@ pub fn run_tick(
   // Nor does it speed a fan up by more than its step, unless one of the fan's sensors has just
   // been found bad, or an earlier jump to full speed may still be in its file.
   claim before Duties.write(_, file, duty) {
-    last read_all returned readings and every at, fan in layout.fans {
+    last read_sensors returned readings and every at, fan in layout.fans {
       previous = (old levels)[at]
       fan.file != file
         or duty <= previous.low + fan.step
@@ -159,7 +160,7 @@ pub fn run_tick(
 
   fans = layout.fans
   time_to_read = tasks.deadline_left() - time_to_write
-  readings = tasks.limit_waits(time_to_read, () => read_all(edit root, layout.sensors))
+  readings = tasks.limit_waits(time_to_read, () => read_sensors(edit root, layout.sensors))
   plans =
     List.filled_by(fans.size, at => plan(fans[at], pins[at], levels[at], histories[at], readings))
   changes = List.filled_by(fans.size, at => Change {

@@ -1,6 +1,6 @@
 import ./fake_duties { FakeDuties, Fate }
 import ./tests/helpers/fixtures { Weather, contents_for, fan, sensor }
-import ./sensors { Sample }
+import ./sensor_files { Sample }
 
 // Both fans watch one sensor. They start at 50, with a floor of 20 and a step of 10.
 const fans: List<Fan> = [fan("a", ["cpu"]), fan("b", ["cpu"])]

@@ -1,7 +1,7 @@
 // Works out what one zone asks of its fan.
 import ./curves { Celsius, Degrees, Duty }
 import ./layouts { Margin, Zone }
-import ./sensors { Reading }
+import ./readings { Reading }
 
 pub type Demand =
   | blind(Text)  // the first of its sensors that's stale or unreadable
