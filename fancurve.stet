@@ -159,9 +159,13 @@ pub fn Controller.tick(edit self) -> Report uses Clock, files, tasks {
 
   claim before find_refusals(_, layout) { identical(layout, (old self).layout) }
 
+  // Half of the time is kept for the writes, so that a hung read can't keep a fan from full speed.
+  // It's measured first because looking the files up can be slow too, and that has to come out of
+  // the reads' half.
   time_to_write = tasks.deadline_left() / 2
   refusals = find_refusals(@root.readable, @layout)
+  time_to_read = tasks.deadline_left() - time_to_write
   with Sensors = (SensorFiles {}), Duties = (DutyFiles { refusals }) {
-    run_tick(edit @root, @layout, @pins, edit @levels, edit @histories, time_to_write)
+    run_tick(edit @root, @layout, @pins, edit @levels, edit @histories, time_to_read)
   }
 }

@@ -31,14 +31,14 @@ pub spec fn histories_fit(fans: [Fan], histories: [History]) -> Bool {
 // The duties that the fan's file may hold are more than a step apart.
 pub spec fn is_jump_in_doubt(fan: Fan, level: Level) -> Bool { level.high - level.low > fan.step }
 
-// The reads are given up once only `time_to_write` is left before the task's deadline.
+// A sensor that hasn't been read within `time_to_read` counts as unreadable.
 pub fn run_tick(
   edit root: grants.Writable,
   layout: Layout,
   pins: [Duty?],
   edit levels: List<Level>,
   edit histories: List<History>,
-  time_to_write: Duration,
+  time_to_read: Duration,
 ) -> Report {
   proved require levels_fit(layout.fans, levels), histories_fit(layout.fans, histories)
   proved require pins.size == layout.fans.size
@@ -159,7 +159,6 @@ pub fn run_tick(
   }
 
   fans = layout.fans
-  time_to_read = tasks.deadline_left() - time_to_write
   readings = tasks.limit_waits(time_to_read, () => read_sensors(edit root, layout.sensors))
   plans =
     List.filled_by(fans.size, at => plan(fans[at], pins[at], levels[at], histories[at], readings))

@@ -26,7 +26,7 @@ fn tick(edit state: State, weather: Weather, fates: [Fate]) -> Report {
     state.pins,
     edit state.levels,
     edit state.histories,
-    time_to_write: 0s,
+    time_to_read: forever,
   )
 }
 
