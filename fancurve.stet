@@ -14,7 +14,8 @@ import ./aliases { find_refusals }
 import ./curves
 import ./duties { Duties, DutyFiles }
 import ./layouts { Layout, fit_together, is_sensor }
-import ./plans { History, Level }
+import ./levels { Level }
+import ./plans { History }
 import ./readings
 import ./reports
 import ./sensor_files { SensorFiles, Sensors }

@@ -1,31 +1,10 @@
 // Decides what duty a fan gets in one tick.
 import ./curves { Celsius, Duty, full_speed }
 import ./layouts { Delay, Fan, Zone, has_no_empty_zone }
+import ./levels { Level }
 import ./readings { Reading }
 import ./reports { Cause, Reason }
 import ./zones { Demand, Request, demand_of, has_bad_sensor, is_hottest }
-
-// What a duty file holds, as far as we know. The two ends differ only after a write that may or may
-// not have taken effect.
-pub data Level {
-  low: Duty,
-  high: Duty,
-  is_assumed: Bool = false,  // No write is known to have reached the file yet.
-} where low <= high
-
-pub fn Level.exactly(duty: Duty) -> Level { Level { low: duty, high: duty } }
-
-pub fn Level.assumed(duty: Duty) -> Level { Level { low: duty, high: duty, is_assumed: true } }
-
-// The duty to step from, unless it's in doubt.
-pub fn Level.known(self) -> Duty? {
-  if @low == @high { @low } else { none }
-}
-
-// The duty that the controller is known to have left in the file.
-pub fn Level.written(self) -> Duty? {
-  if @is_assumed { none } else { @known() }
-}
 
 // What a fan carries over from the ticks that applied.
 pub data History {
@@ -57,7 +36,7 @@ pub fn plan(
   history: History,
   readings: Map<Text, Reading>,
 ) -> Plan {
-  proved require has_no_empty_zone(fan), fan.floor <= level.low, history.fits(fan)
+  proved require has_no_empty_zone(fan), fan.floor <= level.low(), history.fits(fan)
 
   claim result.history.fits(fan)
   claim fan.floor <= result.duty and fan.floor <= result.target
@@ -107,7 +86,7 @@ pub fn plan(
   // It keeps its duty in the first `delay` ticks that would slow it, unless that duty is in doubt
   // or it's pinned.
   claim result.history.ticks_below
-    == if pin is none and result.target < level.high {
+    == if pin is none and result.target < level.high() {
       min(history.ticks_below + 1, fan.delay)
     } else {
       0
@@ -115,34 +94,34 @@ pub fn plan(
 
   claim result.reason.is_delayed
     == (pin is none
-      and level.low == level.high
-      and result.target < level.low
+      and level is not :in_doubt(_)
+      and result.target < level.low()
       and history.ticks_below < fan.delay)
-  claim if result.reason.is_delayed { result.duty == level.low }
-  claim result.reason.is_delayed or result.duty <= max(result.target, level.high - fan.step)
+  claim if result.reason.is_delayed { result.duty == level.low() }
+  claim result.reason.is_delayed or result.duty <= max(result.target, level.high() - fan.step)
 
   // Otherwise it goes all the way to the target, or else a whole step toward it.
   claim if not is_blind(fan, readings)
       and not result.reason.is_delayed
-      and level.low == level.high {
-    result.duty == level.low + (result.target - level.low).clamp(-fan.step, fan.step)
+      and level is not :in_doubt(_) {
+    result.duty == level.low() + (result.target - level.low()).clamp(-fan.step, fan.step)
   }
 
   // Whatever the file really holds, the fan never slows by more than a step. Nor does it speed up
   // by more, if any duty could avoid both.
-  claim result.duty >= level.high - fan.step
-  claim if not is_blind(fan, readings) and level.high - level.low <= 2 * fan.step {
-    result.duty <= level.low + fan.step
+  claim result.duty >= level.high() - fan.step
+  claim if not is_blind(fan, readings) and level.high() - level.low() <= 2 * fan.step {
+    result.duty <= level.low() + fan.step
   }
 
   // A fan that's too slow for its target is never slowed further.
-  claim result.duty >= min(result.target, level.low)
+  claim result.duty >= min(result.target, level.low())
 
   demands = demands_of(fan, history, readings)
   (target, set_by) = choose_target(demands, fan.floor, pin)
 
   // If the duty is in doubt, the higher one counts as the duty that the tick began with.
-  is_counted = pin is none and target < level.high
+  is_counted = pin is none and target < level.high()
   is_waiting = is_counted and history.ticks_below < fan.delay
   ticks_below = if is_waiting {
     history.ticks_below + 1
@@ -152,14 +131,14 @@ pub fn plan(
     0
   }
 
-  is_delayed = is_waiting and level.known() is not none
+  is_delayed = is_waiting and level is not :in_doubt(_)
 
   duty = if set_by is :bad_sensor(_) {
     full_speed
   } else if is_delayed {
-    level.high
+    level.high()
   } else {
-    max(min(target, level.low + fan.step), level.high - fan.step)
+    max(min(target, level.low() + fan.step), level.high() - fan.step)
   }
 
   held = demands.map(demand => demand.held())
@@ -241,7 +220,10 @@ pub proof fn margins_and_delays_cost_no_cooling(
   plain_history: History,
   readings: Map<Text, Reading>,
 ) {
-  require has_no_empty_zone(fan), fan.floor <= level.low, history.fits(fan), plain_history.fits(fan)
+  require has_no_empty_zone(fan),
+    fan.floor <= level.low(),
+    history.fits(fan),
+    plain_history.fits(fan)
 
   claim plan(fan, pin, level, history, readings).duty
     >= plan(without_margins_or_delay(fan), pin, level, plain_history, readings).duty

@@ -4,7 +4,8 @@ import tasks
 import ./curves { Duty }
 import ./duties { Duties }
 import ./layouts { Fan, Layout, is_sensor }
-import ./plans { History, Level, is_blind, plan }
+import ./levels { Level }
+import ./plans { History, is_blind, plan }
 import ./reports {
   FanReport, Report, agrees_with, is_true_of_readings, names_bad_sensors, sensor_problems,
 }
@@ -20,7 +21,8 @@ import ./writes {
 // speed leaves more than a step in doubt.
 pub spec fn levels_fit(fans: [Fan], levels: [Level]) -> Bool {
   levels.size == fans.size and every at, fan in fans {
-    fan.floor <= levels[at].low and if is_jump_in_doubt(fan, levels[at]) { levels[at].high == 100 }
+    fan.floor <= levels[at].low()
+      and if is_jump_in_doubt(fan, levels[at]) { levels[at].high() == 100 }
   }
 }
 
@@ -29,7 +31,9 @@ pub spec fn histories_fit(fans: [Fan], histories: [History]) -> Bool {
 }
 
 // The duties that the fan's file may hold are more than a step apart.
-pub spec fn is_jump_in_doubt(fan: Fan, level: Level) -> Bool { level.high - level.low > fan.step }
+pub spec fn is_jump_in_doubt(fan: Fan, level: Level) -> Bool {
+  level.high() - level.low() > fan.step
+}
 
 // A sensor that hasn't been read within `time_to_read` counts as unreadable.
 pub fn run_tick(
@@ -60,7 +64,7 @@ pub fn run_tick(
   // Not even a tick that fails takes a fan below its floor, or slows it by more than its step.
   claim before Duties.write(_, file, duty) {
     any at, fan in layout.fans {
-      fan.file == file and duty >= fan.floor and duty >= (old levels)[at].high - fan.step
+      fan.file == file and duty >= fan.floor and duty >= (old levels)[at].high() - fan.step
     }
   }
 
@@ -70,7 +74,7 @@ pub fn run_tick(
     last read_sensors returned readings and every at, fan in layout.fans {
       previous = (old levels)[at]
       fan.file != file
-        or duty <= previous.low + fan.step
+        or duty <= previous.low() + fan.step
         or (duty == 100 and is_blind(fan, readings))
         or (is_jump_in_doubt(fan, previous) and (duty == 100 or duty == 100 - fan.step))
     }
@@ -95,7 +99,7 @@ pub fn run_tick(
       and if result.outcome is :applied {
         was_left_at(fan.file, planned.duty)
           and result.fans[at].written == planned.duty
-          and levels[at] == Level.exactly(planned.duty)
+          and levels[at] == Level.written(planned.duty)
           and histories[at] == planned.history
       }
   }
@@ -114,8 +118,8 @@ pub fn run_tick(
   claim if result.outcome is :rolled_back {
     every at, fan in layout.fans {
       previous = (old levels)[at]
-      has_previous_duty(fan.file, previous.high)
-        and (levels[at] == previous or levels[at] == Level.exactly(previous.high))
+      has_previous_duty(fan.file, previous.high())
+        and (levels[at] == previous or levels[at] == Level.written(previous.high()))
     }
   }
 
@@ -123,7 +127,7 @@ pub fn run_tick(
   // duties. Only a write that went unconfirmed adds a doubt.
   claim every at, fan in layout.fans { covers_file(levels[at], fan.file, (old levels)[at]) }
   claim every at, fan in layout.fans {
-    levels[at].low == levels[at].high
+    levels[at] is not :in_doubt(_)
       or levels[at] == (old levels)[at]
       or has_unconfirmed_write(fan.file)
   }
@@ -133,14 +137,14 @@ pub fn run_tick(
   claim every at, fan in layout.fans { is_true_of_puts(levels[at], fan.file, (old levels)[at]) }
   claim every at, _ in layout.fans {
     match result.fans[at].written {
-      some(duty) => not levels[at].is_assumed and levels[at].low == duty and levels[at].high == duty
-      none => levels[at].is_assumed or levels[at].low < levels[at].high
+      some(duty) => levels[at] == :written(duty)
+      none => levels[at] is :assumed(_) | :in_doubt(_)
     }
   }
 
   claim if result.outcome is not :applied {
     every at, fan in layout.fans {
-      has_previous_duty(fan.file, (old levels)[at].high)
+      has_previous_duty(fan.file, (old levels)[at].high())
         or is_named_not_restored(result.problems, fan.file)
     }
   }
@@ -154,7 +158,7 @@ pub fn run_tick(
   claim agrees_with(result.outcome, result.problems)
   claim every at, fan in layout.fans {
     if is_named_not_restored(result.problems, fan.file) {
-      restore_failed(fan.file, (old levels)[at].high)
+      restore_failed(fan.file, (old levels)[at].high())
     }
   }
 
@@ -178,7 +182,7 @@ pub fn run_tick(
     fans: List.filled_by(fans.size, at => FanReport {
       file: fans[at].file,
       target: plans[at].target,
-      written: levels[at].written(),
+      written: if levels[at] is :written(duty) { duty } else { none },
       reason: plans[at].reason,
     }),
     problems: sensor_problems(readings) + settled.problems,

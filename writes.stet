@@ -4,7 +4,7 @@ import system { FsError }
 import tasks
 import ./curves { Duty }
 import ./duties { Duties }
-import ./plans { Level }
+import ./levels { Level }
 import ./reports { Outcome, Problem, agrees_with }
 
 pub data Change { file: Text, before: Level, duty: Duty }
@@ -20,7 +20,7 @@ pub fn apply(root: grants.Writable, changes: [Change]) -> Settled {
 
   claim before Duties.write(_, file, duty) {
     any change in changes {
-      change.file == file and (duty == change.duty or duty == change.before.high)
+      change.file == file and (duty == change.duty or duty == change.before.high())
     }
   }
 
@@ -30,33 +30,35 @@ pub fn apply(root: grants.Writable, changes: [Change]) -> Settled {
   // All or nothing.
   claim if result.outcome is :applied {
     every at, change in changes {
-      was_left_at(change.file, change.duty) and result.levels[at] == Level.exactly(change.duty)
+      was_left_at(change.file, change.duty) and result.levels[at] == Level.written(change.duty)
     }
   }
 
   claim if result.outcome is :rolled_back {
     every at, change in changes {
-      has_previous_duty(change.file, change.before.high)
+      has_previous_duty(change.file, change.before.high())
         and (result.levels[at] == change.before
-          or result.levels[at] == Level.exactly(change.before.high))
+          or result.levels[at] == Level.written(change.before.high()))
     }
   }
 
   // No file is left lower than both the duty that it had and the one that it was given.
-  claim every at, change in changes { result.levels[at].low >= min(change.before.low, change.duty) }
+  claim every at, change in changes {
+    result.levels[at].low() >= min(change.before.low(), change.duty)
+  }
 
   // The most that it may hold is one of those two, and a doubt never leaves out the one it had.
   claim every at, change in changes {
     level = result.levels[at]
-    (level.high == change.before.high or level.high == change.duty)
-      and if level.low != level.high { level.high >= change.before.high }
+    (level.high() == change.before.high() or level.high() == change.duty)
+      and if level is :in_doubt(_) { level.high() >= change.before.high() }
   }
 
   // Whatever fails, the levels are true of the files, and only an unconfirmed write adds a doubt.
   claim every at, change in changes { covers_file(result.levels[at], change.file, change.before) }
   claim every at, change in changes {
     level = result.levels[at]
-    level.low == level.high or level == change.before or has_unconfirmed_write(change.file)
+    level is not :in_doubt(_) or level == change.before or has_unconfirmed_write(change.file)
   }
 
   // A level only stops being assumed once a write has replaced its file, and then it's that duty.
@@ -67,7 +69,7 @@ pub fn apply(root: grants.Writable, changes: [Change]) -> Settled {
   // A tick that fails names each fan that it may have left at another duty.
   claim if result.outcome is not :applied {
     every change in changes {
-      has_previous_duty(change.file, change.before.high)
+      has_previous_duty(change.file, change.before.high())
         or is_named_not_restored(result.problems, change.file)
     }
   }
@@ -77,7 +79,7 @@ pub fn apply(root: grants.Writable, changes: [Change]) -> Settled {
   claim agrees_with(result.outcome, result.problems)
   claim every change in changes {
     if is_named_not_restored(result.problems, change.file) {
-      restore_failed(change.file, change.before.high)
+      restore_failed(change.file, change.before.high())
     }
   }
 
@@ -87,7 +89,7 @@ pub fn apply(root: grants.Writable, changes: [Change]) -> Settled {
     invariant not was_canceled()
     invariant every i in 0..at {
       was_left_at(changes[i].file, changes[i].duty)
-        and pending.levels[i] == Level.exactly(changes[i].duty)
+        and pending.levels[i] == Level.written(changes[i].duty)
     }
 
     invariant every Duties.write(_, file, duty) returned _ {
@@ -129,18 +131,18 @@ fn roll_back(
   proved require has_distinct_files(changes), cause is :write_failed(_, _)
 
   claim before Duties.write(_, file, duty) {
-    any change in changes { change.file == file and duty == change.before.high }
+    any change in changes { change.file == file and duty == change.before.high() }
   }
 
   claim every Duties.write(_, file, duty) returned _ {
-    any change in changes { change.file == file and duty == change.before.high }
+    any change in changes { change.file == file and duty == change.before.high() }
   }
 
   claim result.outcome is not :applied and result.levels.size == changes.size
   claim (result.outcome is :rolled_back) == all_writes_worked()
   claim if result.outcome is :rolled_back {
     every at in 0..(old pending).touched {
-      (old pending).levels[at].known() == changes[at].before.high
+      (old pending).levels[at].is_only(changes[at].before.high())
         or Duties.write(file: changes[at].file) called
     }
   }
@@ -149,8 +151,8 @@ fn roll_back(
     every at, change in changes {
       result.levels[at]
         == if at < (old pending).touched
-            and (old pending).levels[at].known() != change.before.high {
-              Level.exactly(change.before.high)
+            and not (old pending).levels[at].is_only(change.before.high()) {
+              Level.written(change.before.high())
             } else {
               (old pending).levels[at]
             }
@@ -158,22 +160,21 @@ fn roll_back(
   }
 
   claim every at, change in changes {
-    result.levels[at].low >= min((old pending).levels[at].low, change.before.high)
+    result.levels[at].low() >= min((old pending).levels[at].low(), change.before.high())
   }
 
   claim every at, change in changes {
     had = (old pending).levels[at]
-    previous = change.before.high
+    previous = change.before.high()
     result.levels[at] == had
-      or result.levels[at] == Level.exactly(previous)
-      or result.levels[at]
-        == Level { ..had, low: min(had.low, previous), high: max(had.high, previous) }
+      or result.levels[at] == Level.written(previous)
+      or result.levels[at] == had.widened_to(previous)
   }
 
   claim every at, change in changes {
     had = (old pending).levels[at]
-    previous = change.before.high
-    if at >= (old pending).touched or had.known() == previous {
+    previous = change.before.high()
+    if at >= (old pending).touched or had.is_only(previous) {
       Duties.write(file: change.file) never called and result.levels[at] == had
     } else {
       last Duties.write(file: change.file, duty: duty) returned answer
@@ -188,7 +189,7 @@ fn roll_back(
   claim every problem in result.problems { problem == cause or is_true_of_writes(problem) }
   claim every change in changes {
     if is_named_not_restored(result.problems, change.file) {
-      restore_failed(change.file, change.before.high)
+      restore_failed(change.file, change.before.high())
     }
   }
 
@@ -196,8 +197,8 @@ fn roll_back(
   var settled = Settled { outcome: :rolled_back, levels, problems: [cause] }
   for at, change in changes[..touched] {
     // If the previous duty was in doubt, the faster one is the safe one to go back to.
-    previous = change.before.high
-    if settled.levels[at].known() == previous { continue }
+    previous = change.before.high()
+    if settled.levels[at].is_only(previous) { continue }
 
     // This has to run even if a cancel or a deadline is what made the write fail.
     answer = as_cleanup(() => Duties.write(root, change.file, previous))
@@ -213,13 +214,9 @@ fn roll_back(
 
 fn level_after(before: Level, duty: Duty, answer: Duties.write) -> Level {
   match answer {
-    :done | :unsynced(_) => Level.exactly(duty)
+    :done | :unsynced(_) => :written(duty)
     :refused(_) => before
-    :unconfirmed(_) | :timed_out | :canceled | :malformed => Level {
-      ..before,
-      low: min(before.low, duty),
-      high: max(before.high, duty),
-    }
+    :unconfirmed(_) | :timed_out | :canceled | :malformed => before.widened_to(duty)
   }
 }
 
@@ -269,14 +266,13 @@ pub spec fn has_previous_duty(file: Str, previous: Duty) -> Bool {
 // unsynced replaces the duty, and any other may or may not have.
 pub spec fn covers_file(level: Level, file: Str, before: Level) -> Bool {
   covers_writes = every Duties.write(_, written_file, duty) returned answer {
-    written_file != file or answer is :refused(_) or level.low <= duty <= level.high
+    written_file != file or answer is :refused(_) or level.low() <= duty <= level.high()
   }
 
-  covers_before = level.low <= before.low and before.high <= level.high
+  covers_before = level.low() <= before.low() and before.high() <= level.high()
   is_last_written = last Duties.write(file: file, duty: written) returned answer
     and answer is :done | :unsynced(_)
-    and level.low == written
-    and level.high == written
+    and level.is_only(written)
 
   is_last_written or (covers_writes and (covers_before or was_replaced(file)))
 }
@@ -287,16 +283,17 @@ spec fn was_replaced(file: Str) -> Bool {
   }
 }
 
-// The level is assumed just until a write replaces the file. Any duty that it gives as written was
-// put there by one of these writes, or `before` gave it too.
+// The level is assumed only until a write replaces the file. A written duty was put there by one of
+// these writes, or `before` gave it too.
 pub spec fn is_true_of_puts(level: Level, file: Str, before: Level) -> Bool {
-  level.is_assumed == (before.is_assumed and not was_replaced(file))
-    and if level.written() is some(duty) {
-      before.written() == duty
-        or any Duties.write(_, written_file, put) returned answer {
-          written_file == file and put == duty and answer is :done | :unsynced(_)
-        }
-    }
+  match level {
+    :assumed(_) => level == before and not was_replaced(file)
+    :written(duty) => level == before
+      or any Duties.write(_, written_file, put) returned answer {
+        written_file == file and put == duty and answer is :done | :unsynced(_)
+      }
+    :in_doubt(_) => true
+  }
 }
 
 // A write to the file failed without saying whether it took effect.

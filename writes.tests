@@ -1,12 +1,13 @@
 import tasks
 import ./fake_duties { FakeDuties, Fate }
+import ./levels { Doubt }
 
 with Duties = FakeDuties { files: Map.of_pairs([("a", 30), ("b", 40), ("c", 50)]) }
 
 const changes: List<Change> = [
-  Change { file: "a", before: Level.exactly(30), duty: 35 },
-  Change { file: "b", before: Level.exactly(40), duty: 100 },
-  Change { file: "c", before: Level.exactly(50), duty: 45 },
+  Change { file: "a", before: Level.written(30), duty: 35 },
+  Change { file: "b", before: Level.written(40), duty: 100 },
+  Change { file: "c", before: Level.written(50), duty: 45 },
 ]
 
 fn apply_with(fates: List<Fate>, wanted: [Change] = changes) -> Settled {
@@ -21,8 +22,8 @@ fn expect_true_of_files(settled: Settled) {
   if settled.outcome is :rolled_back { expect held == [30, 40, 50] }
   expect settled.problems.is_empty() == (settled.outcome is :applied)
   for at, change in changes {
-    expect settled.levels[at].low <= held[at] <= settled.levels[at].high
-    if settled.outcome is not :applied and held[at] != change.before.high {
+    expect settled.levels[at].low() <= held[at] <= settled.levels[at].high()
+    if settled.outcome is not :applied and held[at] != change.before.high() {
       expect settled.problems.any(each => each is :not_restored(file, _) and file == change.file)
     }
   }
@@ -49,18 +50,18 @@ test "a fan that can't be restored is named, and the others are still restored" 
   settled = apply_with([:works, :works, :refused, :refused])
   expect settled.outcome == :partly_applied
   expect settled.problems == [:write_failed("c", :denied), :not_restored("a", :denied)]
-  expect settled.levels == [Level.exactly(35), Level.exactly(40), Level.exactly(50)]
+  expect settled.levels == [Level.written(35), Level.written(40), Level.written(50)]
   expect_true_of_files(settled)
 }
 
 test "a fan that was written with the duty it had needs no restoring" {
-  steady = Change { file: "a", before: Level.exactly(30), duty: 30 }
+  steady = Change { file: "a", before: Level.written(30), duty: 30 }
   expect apply_with([:works, :refused, :refused], [steady, changes[1]]).outcome == :rolled_back
 }
 
 test "a fan whose duty was in doubt goes back to the faster one" {
-  doubtful = Change { file: "a", before: Level { low: 30, high: 100 }, duty: 90 }
-  expect apply_with([:works, :refused], [doubtful, changes[1]]).levels[0] == Level.exactly(100)
+  doubtful = Change { file: "a", before: :in_doubt(Doubt { low: 30, high: 100 }), duty: 90 }
+  expect apply_with([:works, :refused], [doubtful, changes[1]]).levels[0] == Level.written(100)
   expect Duties.files["a"] == 100
 }
 
