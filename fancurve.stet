@@ -13,13 +13,12 @@ import tasks
 import ./aliases { find_refusals }
 import ./curves
 import ./duties { Duties, DutyFiles }
+import ./fan_states { FanState, states_fit }
 import ./layouts { Layout, fit_together, is_sensor }
-import ./levels { Level }
-import ./plans { History }
 import ./readings
 import ./reports
 import ./sensor_files { SensorFiles, Sensors }
-import ./ticks { histories_fit, levels_fit, run_tick }
+import ./ticks { run_tick }
 
 pub type Sensor = layouts.Sensor
 pub type Fan = layouts.Fan
@@ -50,16 +49,8 @@ pub UnknownFan is Shown {
   fn text(self) -> Text { "\"{@file}\" isn't one of the fans" }
 }
 
-// Duty files are never read, so `levels` remembers what each fan's file holds.
-pub unique type Controller {
-  root: grants.Writable,
-  layout: Layout,
-  pins: List<Duty?>,
-  levels: List<Level>,
-  histories: List<History>,
-}
-  claim levels_fit(@layout.fans, @levels) and histories_fit(@layout.fans, @histories)
-  claim @pins.size == @layout.fans.size
+pub unique type Controller { root: grants.Writable, layout: Layout, states: List<FanState> }
+  claim states_fit(@layout.fans, @states)
 
 // Checks that the sensors and fans fit together. It doesn't touch any file.
 pub fn Controller.new(take root: grants.Writable, sensors: [Sensor], fans: [Fan]) -> Controller
@@ -69,25 +60,19 @@ pub fn Controller.new(take root: grants.Writable, sensors: [Sensor], fans: [Fan]
     identical(result.layout.sensors, sensors) and identical(result.layout.fans, fans)
   }
 
+  // Each fan starts at its initial duty, with no pin, and has held and counted nothing.
   claim if succeeds {
-    every at, fan in fans { result.levels[at] == Level.assumed(fan.initial_duty) }
-  }
-
-  claim if succeeds {
-    every history in result.histories {
-      history.ticks_below == 0 and every held in history.held { held is none }
+    every at, state in result.states {
+      state.pin is none
+        and state.level == :assumed(fans[at].initial_duty)
+        and state.history.ticks_below == 0
+        and every held in state.history.held { held is none }
     }
   }
 
-  claim if succeeds {
-    every pin in result.pins { pin is none }
-  }
-
   layout = Layout(sensors, fans)
-  pins = List<Duty?>.filled(layout.fans.size, none)
-  levels = layout.fans.map(fan => Level.assumed(fan.initial_duty))
-  histories = layout.fans.map(fan => History(fan))
-  Controller { root, layout, pins, levels, histories }
+  states = layout.fans.map(fan => FanState(fan))
+  Controller { root, layout, states }
 }
 
 // From the next tick until it's released, the fan's target is `duty`, whatever its zones ask for.
@@ -96,7 +81,7 @@ pub fn Controller.pin(edit self, file: Str, duty: Duty) fails UnknownFan uses no
   claim succeeds == any fan in @layout.fans { fan.file == file }
   claim @has_only_changed_pin(old self, file, duty)
 
-  @pins[@position_of(file)] = duty
+  @states[@position_of(file)].pin = duty
 }
 
 // Hands the fan back to its zones from the next tick. It does nothing if the fan isn't pinned.
@@ -104,13 +89,14 @@ pub fn Controller.release(edit self, file: Str) fails UnknownFan uses nothing {
   claim succeeds == any fan in @layout.fans { fan.file == file }
   claim @has_only_changed_pin(old self, file, none)
 
-  @pins[@position_of(file)] = none
+  @states[@position_of(file)].pin = none
 }
 
 // The fan with this file, if there is one, has this pin. All else is as it was before.
 spec fn Controller.has_only_changed_pin(self, before: Controller, file: Str, pin: Duty?) -> Bool {
-  identical(self, Controller { ..before, pins: @pins }) and every at, fan in @layout.fans {
-    @pins[at] == if fan.file == file { pin } else { before.pins[at] }
+  identical(self, Controller { ..before, states: @states }) and every at, fan in @layout.fans {
+    was = before.states[at]
+    @states[at] == if fan.file == file { FanState { ..was, pin } } else { was }
   }
 }
 
@@ -124,18 +110,16 @@ fn Controller.position_of(self, file: Str) -> Size fails UnknownFan {
 pub fn Controller.tick(edit self) -> Report uses Clock, files, tasks {
   // It's one call of `run_tick`, on the state that the last one left, and its report is passed on.
   claim run_tick.calls.size == 1
-  claim before run_tick(_, layout, pins, levels, histories, _) {
-    identical(layout, (old self).layout)
-      and pins == (old self).pins
-      and levels == (old self).levels
-      and histories == (old self).histories
+  claim before run_tick(_, layout, states, _) {
+    identical(layout, (old self).layout) and states == (old self).states
   }
 
-  claim every run_tick(_, _, _, levels, histories, _) returned report {
-    levels == @levels and histories == @histories and identical(report, result)
+  claim every run_tick(_, _, states, _) returned report {
+    states == @states and identical(report, result)
   }
 
-  claim identical(@layout, old @layout) and @pins == old @pins
+  claim identical(@layout, old @layout)
+  claim every at, state in @states { state.pin == (old @states)[at].pin }
 
   // What reaches the disk is the reads of sensor files, and the saves of duty files that were
   // cleared.
@@ -167,6 +151,6 @@ pub fn Controller.tick(edit self) -> Report uses Clock, files, tasks {
   refusals = find_refusals(@root.readable, @layout)
   time_to_read = tasks.deadline_left() - time_to_write
   with Sensors = (SensorFiles {}), Duties = (DutyFiles { refusals }) {
-    run_tick(edit @root, @layout, @pins, edit @levels, edit @histories, time_to_read)
+    run_tick(edit @root, @layout, edit @states, time_to_read)
   }
 }

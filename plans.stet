@@ -1,24 +1,10 @@
 // Decides what duty a fan gets in one tick.
 import ./curves { Celsius, Duty, full_speed }
-import ./layouts { Delay, Fan, Zone, has_no_empty_zone }
-import ./levels { Level }
+import ./fan_states { FanState, History }
+import ./layouts { Fan, Zone, has_no_empty_zone }
 import ./readings { Reading }
 import ./reports { Cause, Reason }
 import ./zones { Demand, Request, demand_of, has_bad_sensor, is_hottest }
-
-// What a fan carries over from the ticks that applied.
-pub data History {
-  held: List<Celsius?>,  // for each zone, and none until all of its sensors are good
-  // The ticks in a row with no pin and a target below the duty. It stops at the fan's delay, since
-  // a higher count would change nothing.
-  ticks_below: Delay = 0,
-}
-
-pub fn History.new(fan: Fan) -> History {
-  History { held: List.filled(1 + fan.extra_zones.size, none) }
-}
-
-pub spec fn History.fits(self, fan: Fan) -> Bool { @held.size == 1 + fan.extra_zones.size }
 
 // `duty` is what to write in this tick, on the way to `target`. `history` is what to keep if the
 // tick applies.
@@ -29,14 +15,12 @@ pub spec fn is_blind(fan: Fan, readings: Map<Text, Reading>) -> Bool {
   any zone in fan.zones() { has_bad_sensor(zone, readings) }
 }
 
-pub fn plan(
-  fan: Fan,
-  pin: Duty?,
-  level: Level,
-  history: History,
-  readings: Map<Text, Reading>,
-) -> Plan {
-  proved require has_no_empty_zone(fan), fan.floor <= level.low(), history.fits(fan)
+pub fn plan(fan: Fan, state: FanState, readings: Map<Text, Reading>) -> Plan {
+  proved require has_no_empty_zone(fan), fan.floor <= state.level.low(), state.history.fits(fan)
+
+  spec pin = state.pin
+  spec level = state.level
+  spec history = state.history
 
   claim result.history.fits(fan)
   claim fan.floor <= result.duty and fan.floor <= result.target
@@ -117,28 +101,28 @@ pub fn plan(
   // A fan that's too slow for its target is never slowed further.
   claim result.duty >= min(result.target, level.low())
 
-  demands = demands_of(fan, history, readings)
-  (target, set_by) = choose_target(demands, fan.floor, pin)
+  demands = demands_of(fan, state.history, readings)
+  (target, set_by) = choose_target(demands, fan.floor, state.pin)
 
   // If the duty is in doubt, the higher one counts as the duty that the tick began with.
-  is_counted = pin is none and target < level.high()
-  is_waiting = is_counted and history.ticks_below < fan.delay
+  is_counted = state.pin is none and target < state.level.high()
+  is_waiting = is_counted and state.history.ticks_below < fan.delay
   ticks_below = if is_waiting {
-    history.ticks_below + 1
+    state.history.ticks_below + 1
   } else if is_counted {
     fan.delay
   } else {
     0
   }
 
-  is_delayed = is_waiting and level is not :in_doubt(_)
+  is_delayed = is_waiting and state.level is not :in_doubt(_)
 
   duty = if set_by is :bad_sensor(_) {
     full_speed
   } else if is_delayed {
-    level.high()
+    state.level.high()
   } else {
-    max(min(target, level.low() + fan.step), level.high() - fan.step)
+    max(min(target, state.level.low() + fan.step), state.level.high() - fan.step)
   }
 
   held = demands.map(demand => demand.held())
@@ -214,29 +198,26 @@ spec fn without_margins_or_delay(fan: Fan) -> Fan {
 // This holds whatever either fan has held or counted so far.
 pub proof fn margins_and_delays_cost_no_cooling(
   fan: Fan,
-  pin: Duty?,
-  level: Level,
-  history: History,
-  plain_history: History,
+  state: FanState,
+  plain_state: FanState,
   readings: Map<Text, Reading>,
 ) {
-  require has_no_empty_zone(fan),
-    fan.floor <= level.low(),
-    history.fits(fan),
-    plain_history.fits(fan)
+  require has_no_empty_zone(fan), fan.floor <= state.level.low()
+  require state.history.fits(fan), plain_state.history.fits(fan)
+  require plain_state.pin == state.pin, plain_state.level == state.level
 
-  claim plan(fan, pin, level, history, readings).duty
-    >= plan(without_margins_or_delay(fan), pin, level, plain_history, readings).duty
+  claim plan(fan, state, readings).duty
+    >= plan(without_margins_or_delay(fan), plain_state, readings).duty
 
   // The zone that sets the plain target holds its hottest reading, and asks for no less with a
   // margin.
   plain = without_margins_or_delay(fan)
-  plainly = plan(plain, pin, level, plain_history, readings)
+  plainly = plan(plain, plain_state, readings)
   zones = fan.zones()
   plain_zones = plain.zones()
   prove every number, zone in zones { identical(plain_zones[number], Zone { ..zone, margin: 0 }) }
   if plainly.reason.set_by is :zone(number, sensor, held) {
-    prove demand_of(plain_zones[number], plain_history.held[number], readings)
+    prove demand_of(plain_zones[number], plain_state.history.held[number], readings)
       == :asks(Request { duty: plainly.target, hottest_sensor: sensor, held })
   }
 }

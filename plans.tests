@@ -1,5 +1,5 @@
 import ./layouts { Zone }
-import ./levels { Doubt }
+import ./levels { Doubt, Level }
 import ./tests/helpers/fixtures { fan }
 
 // The fan has a floor of 20 and a step of 10, and its curve gives one percent for each degree.
@@ -7,7 +7,7 @@ import ./tests/helpers/fixtures { fan }
 fn plan_for(level: Level, cpu: Reading, gpu: Reading, pin: Duty? = none) -> (Duty, Duty) {
   readings = Map<Text, Reading>.of_pairs([("cpu", cpu), ("gpu", gpu), ("unwatched", :garbled)])
   watcher = fan("fan", ["cpu", "gpu"])
-  planned = plan(watcher, pin, level, History(watcher), readings)
+  planned = plan(watcher, FanState { pin, level, history: History(watcher) }, readings)
   (planned.target, planned.duty)
 }
 
@@ -51,7 +51,7 @@ fn cause_of(a: Reading, b: Reading, c: Reading, d: Reading, e: Reading) -> Cause
 
   readings = Map<Text, Reading>.of_pairs([("a", a), ("b", b), ("c", c), ("d", d), ("e", e)])
   zoned = Fan { ..first, extra_zones }
-  plan(zoned, none, Level.written(50), History(zoned), readings).reason.set_by
+  plan(zoned, FanState(zoned), readings).reason.set_by
 }
 
 test cause_of {
@@ -69,7 +69,7 @@ test cause_of {
 fn delayed_plan(level: Level, cpu: Celsius, pin: Duty? = none) -> Plan {
   readings = Map<Text, Reading>.of_pairs([("cpu", :fresh(cpu))])
   history = History { held: [none], ticks_below: 1 }
-  plan(Fan { ..fan("fan", ["cpu"]), delay: 2 }, pin, level, history, readings)
+  plan(Fan { ..fan("fan", ["cpu"]), delay: 2 }, FanState { pin, level, history }, readings)
 }
 
 test "a fan whose duty is in doubt isn't delayed, and the tick counts by its higher duty" {

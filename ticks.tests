@@ -1,5 +1,7 @@
+import ./curves { Duty }
 import ./fake_duties { FakeDuties, Fate }
 import ./tests/helpers/fixtures { Weather, contents_for, fan, sensor }
+import ./layouts { Fan }
 import ./sensor_files { Sample }
 
 // Both fans watch one sensor. They start at 50, with a floor of 20 and a step of 10.
@@ -7,75 +9,63 @@ const fans: List<Fan> = [fan("a", ["cpu"]), fan("b", ["cpu"])]
 
 with Duties = FakeDuties { files: Map.of_pairs([("a", 50), ("b", 50)]) }
 
-// What a controller keeps between ticks.
-data State {
-  pins: List<Duty?> = [none, none],
-  levels: List<Level> = [Level.assumed(50), Level.assumed(50)],
-  histories: List<History> = fans.map(each => History(each)),
-}
+fn new_states() -> List<FanState> { fans.map(each => FanState(each)) }
 
-fn tick(edit state: State, weather: Weather, fates: [Fate]) -> Report {
+fn tick(edit states: List<FanState>, weather: Weather, fates: [Fate]) -> Report {
   contents = contents_for(weather.temperature).into_bytes()
   sample = Sample { contents, modified: Clock.now() }
   Sensors.read.answer_next(:ok(sample))
   Duties.fates = copy fates
   var root = grants.fake_folder()
-  run_tick(
-    edit root,
-    Layout([sensor("cpu")], fans),
-    state.pins,
-    edit state.levels,
-    edit state.histories,
-    time_to_read: forever,
-  )
+  run_tick(edit root, Layout([sensor("cpu")], fans), edit states, time_to_read: forever)
 }
 
 test "after a restore is refused, the next tick steps from the duty that stayed" {
-  var state = State {}
-  report = tick(edit state, :hot, [:works, :refused, :refused])
+  var states = new_states()
+  report = tick(edit states, :hot, [:works, :refused, :refused])
   expect report.problems == [:write_failed("b", :denied), :not_restored("a", :denied)]
   expect report.fans.map(each => each.written) == [60, none]
 
-  _ = tick(edit state, :cold, [])
+  _ = tick(edit states, :cold, [])
   expect Duties.files.values() == [50, 40]
 }
 
 test "after a restore goes unconfirmed, the next tick is within a step of both duties" {
-  var state = State {}
-  report = tick(edit state, :mild, [:works, :refused, each(Fate.lost, :lands_unconfirmed)])
+  var states = new_states()
+  report = tick(edit states, :mild, [:works, :refused, each(Fate.lost, :lands_unconfirmed)])
   expect report.outcome == :partly_applied and report.fans[0].written is none
 
   (weather, duty) = each((Weather.cold, 44), (Weather.hot, 60))
-  _ = tick(edit state, weather, [])
+  _ = tick(edit states, weather, [])
   expect Duties.files["a"] == duty
 }
 
 test "a jump to full speed that's in doubt is stepped down from, though it never landed" {
-  var state = State {}
-  _ = tick(edit state, :garbled, [:lost, :lost])
+  var states = new_states()
+  _ = tick(edit states, :garbled, [:lost, :lost])
   expect Duties.files["a"] == 50
 
-  _ = tick(edit state, :cold, [])
+  _ = tick(edit states, :cold, [])
   expect Duties.files.values() == [90, 40]
 }
 
 test "a tick that fails leaves the histories as they were, even if it's partly applied" {
-  var state = State {}
-  _ = tick(edit state, :mild, [])
-  before = state.histories
-  report = tick(edit state, each(Weather.all), [:works, :refused, each(Fate.refused, :lost)])
-  expect report.outcome is not :applied and state.histories == before
+  var states = new_states()
+  _ = tick(edit states, :mild, [])
+  before = states.map(state => state.history)
+  report = tick(edit states, each(Weather.all), [:works, :refused, each(Fate.refused, :lost)])
+  expect report.outcome is not :applied and states.map(state => state.history) == before
 }
 
 // Each tick's weather, its fans' pins, and what becomes of its writes.
 type Ticks = List<(Weather, [Duty?; 2], [Fate; 4])> where it.size <= 8
 
 test "over any run of failing ticks, no fan jumps and each report is true" (ticks: Ticks) {
-  var state = State {}, may_have_jumped = [false, false], in_doubt = [false, false]
+  var states = new_states(), may_have_jumped = [false, false], in_doubt = [false, false]
   for (weather, pins, fates) in ticks {
-    state.pins = copy pins[..]
+    for at, pin in pins { states[at].pin = pin }
     before = Duties.files.values()
-    report = tick(edit state, weather, fates)
+    report = tick(edit states, weather, fates)
     for at, each in fans {
       held = Duties.files[each.file]
       change = held - before[at]
@@ -114,10 +104,10 @@ test "whatever the files began with, a written duty is just one that was put the
   ticks: Ticks,
 ) {
   for at, each in fans { Duties.files[each.file] = began_with[at] }
-  var state = State {}
+  var states = new_states()
   for (weather, pins, fates) in ticks {
-    state.pins = copy pins[..]
-    for reported in tick(edit state, weather, fates).fans {
+    for at, pin in pins { states[at].pin = pin }
+    for reported in tick(edit states, weather, fates).fans {
       expect reported.written == last_put_in(reported.file)
       if reported.written is some(duty) { expect duty == Duties.files[reported.file] }
     }
