@@ -1,7 +1,8 @@
 // Decides what duty a fan gets in one tick.
 import ./curves { Celsius, Duty, full_speed }
 import ./fan_states { FanState, History }
-import ./layouts { Fan, Zone, has_no_empty_zone }
+import ./layouts { Delay, Fan, Step, Zone, has_no_empty_zone }
+import ./levels { Level }
 import ./readings { Reading }
 import ./reports { Cause, Reason }
 import ./zones { Demand, Request, demand_of, has_bad_sensor, is_hottest }
@@ -103,26 +104,13 @@ pub fn plan(fan: Fan, state: FanState, readings: Map<Text, Reading>) -> Plan {
 
   demands = demands_of(fan, state.history, readings)
   (target, set_by) = choose_target(demands, fan.floor, state.pin)
-
-  // If the duty is in doubt, the higher one counts as the duty that the tick began with.
-  is_counted = state.pin is none and target < state.level.high()
-  is_waiting = is_counted and state.history.ticks_below < fan.delay
-  ticks_below = if is_waiting {
-    state.history.ticks_below + 1
-  } else if is_counted {
-    fan.delay
-  } else {
-    0
-  }
-
-  is_delayed = is_waiting and state.level is not :in_doubt(_)
-
+  (is_delayed, ticks_below) = count_delay(fan.delay, state, target)
   duty = if set_by is :bad_sensor(_) {
     full_speed
   } else if is_delayed {
     state.level.high()
   } else {
-    max(min(target, state.level.low() + fan.step), state.level.high() - fan.step)
+    step_toward(target, state.level, fan.step)
   }
 
   held = demands.map(demand => demand.held())
@@ -132,6 +120,20 @@ pub fn plan(fan: Fan, state: FanState, readings: Map<Text, Reading>) -> Plan {
     reason: Reason { set_by, is_delayed },
     history: History { held, ticks_below },
   }
+}
+
+// Returns whether the delay keeps the fan from slowing in this tick, and the fan's new count.
+fn count_delay(delay: Delay, state: FanState, target: Duty) -> (Bool, Delay) {
+  if state.pin is not none or target >= state.level.high() { return (false, 0) }
+  if state.history.ticks_below >= delay { return (false, delay) }
+
+  // A fan whose duty is in doubt has no one duty to keep, but the tick still counts.
+  (state.level is not :in_doubt(_), state.history.ticks_below + 1)
+}
+
+// Stays within a step of every duty that the file may hold. If none can, it errs toward cooling.
+fn step_toward(target: Duty, level: Level, step: Step) -> Duty {
+  max(min(target, level.low() + step), level.high() - step)
 }
 
 fn demands_of(fan: Fan, history: History, readings: Map<Text, Reading>) -> List<Demand> {

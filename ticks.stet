@@ -15,7 +15,6 @@ import ./writes {
   is_named_not_restored, is_true_of_puts, is_true_of_writes, restore_failed, was_canceled,
   was_left_at,
 }
-import ./levels
 
 // A sensor that hasn't been read within `time_to_read` counts as unreadable.
 pub fn run_tick(
@@ -79,7 +78,7 @@ pub fn run_tick(
       and if result.outcome is :applied {
         was_left_at(fan.file, planned.duty)
           and result.fans[at].written == planned.duty
-          and states[at].level == levels.Level.written(planned.duty)
+          and states[at].level == :written(planned.duty)
           and states[at].history == planned.history
       }
   }
@@ -102,8 +101,7 @@ pub fn run_tick(
     every at, fan in layout.fans {
       previous = (old states)[at].level
       has_previous_duty(fan.file, previous.high())
-        and (states[at].level == previous
-          or states[at].level == levels.Level.written(previous.high()))
+        and (states[at].level == previous or states[at].level == :written(previous.high()))
     }
   }
 
