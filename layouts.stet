@@ -30,7 +30,8 @@ pub data Fan {
   curve: Curve,
   floor: Duty,
   step: Step,
-  // The duty before the first tick. It has to be given, since duty files are never read.
+  // The duty before the first tick. Duty files are never read, so it's taken to be full speed
+  // unless it's given.
   initial_duty: Duty = full_speed,
   margin: Margin = 0,
   extra_zones: List<Zone> = [],  // numbered from 1

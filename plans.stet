@@ -11,8 +11,8 @@ import ./zones { Demand, Request, demand_of, has_bad_sensor, is_hottest }
 // tick applies.
 pub data Plan { target: Duty, duty: Duty, reason: Reason, history: History }
 
-// Whether a sensor in any of the fan's zones is stale or unreadable.
-pub spec fn is_blind(fan: Fan, readings: Map<Text, Reading>) -> Bool {
+// Whether a sensor in any of the fan's zones is stale, garbled or unreadable.
+pub spec fn watches_bad_sensor(fan: Fan, readings: Map<Text, Reading>) -> Bool {
   any zone in fan.zones() { has_bad_sensor(zone, readings) }
 }
 
@@ -25,19 +25,19 @@ pub fn plan(fan: Fan, state: FanState, readings: Map<Text, Reading>) -> Plan {
 
   claim result.history.fits(fan)
   claim fan.floor <= result.duty and fan.floor <= result.target
-  claim if is_blind(fan, readings) { result.target == 100 and result.duty == 100 }
+  claim if watches_bad_sensor(fan, readings) { result.target == 100 and result.duty == 100 }
 
   // Each zone keeps its own held temperature, whatever the others or a pin ask for.
   claim every number, zone in fan.zones() {
     match demand_of(zone, history.held[number], readings) {
-      :blind(_) => result.history.held[number] is none
+      :bad_sensor(_) => result.history.held[number] is none
       :asks(request) => result.history.held[number] == request.held
     }
   }
 
   // The target is the most that the floor and the pin ask for, or the floor and the zones if
   // there's no pin. The reason names what set it.
-  claim (result.reason.set_by is :bad_sensor(_)) == is_blind(fan, readings)
+  claim (result.reason.set_by is :bad_sensor(_)) == watches_bad_sensor(fan, readings)
   claim is_set_by(
     result.reason.set_by,
     result.target,
@@ -46,7 +46,7 @@ pub fn plan(fan: Fan, state: FanState, readings: Map<Text, Reading>) -> Plan {
     pin,
   )
 
-  claim if pin is some(pinned) and not is_blind(fan, readings) {
+  claim if pin is some(pinned) and not watches_bad_sensor(fan, readings) {
     result.target == max(fan.floor, pinned)
   }
 
@@ -86,7 +86,7 @@ pub fn plan(fan: Fan, state: FanState, readings: Map<Text, Reading>) -> Plan {
   claim result.reason.is_delayed or result.duty <= max(result.target, level.high() - fan.step)
 
   // Otherwise it goes all the way to the target, or else a whole step toward it.
-  claim if not is_blind(fan, readings)
+  claim if not watches_bad_sensor(fan, readings)
       and not result.reason.is_delayed
       and level is not :in_doubt(_) {
     result.duty == level.low() + (result.target - level.low()).clamp(-fan.step, fan.step)
@@ -95,7 +95,7 @@ pub fn plan(fan: Fan, state: FanState, readings: Map<Text, Reading>) -> Plan {
   // Whatever the file really holds, the fan never slows by more than a step. Nor does it speed up
   // by more, if any duty could avoid both.
   claim result.duty >= level.high() - fan.step
-  claim if not is_blind(fan, readings) and level.high() - level.low() <= 2 * fan.step {
+  claim if not watches_bad_sensor(fan, readings) and level.high() - level.low() <= 2 * fan.step {
     result.duty <= level.low() + fan.step
   }
 
@@ -153,7 +153,7 @@ fn demands_of(fan: Fan, history: History, readings: Map<Text, Reading>) -> List<
 spec fn is_set_by(cause: Cause, target: Duty, demands: [Demand], floor: Duty, pin: Duty?) -> Bool {
   match cause {
     :bad_sensor(file) => target == 100 and any number, demand in demands {
-      demand == :blind(file) and every earlier in 0..number { demands[earlier] is :asks(_) }
+      demand == :bad_sensor(file) and every earlier in 0..number { demands[earlier] is :asks(_) }
     }
     :zone(number, hottest_sensor, held) => pin is none
       and number < demands.size
@@ -177,7 +177,7 @@ fn choose_target(demands: [Demand], floor: Duty, pin: Duty?) -> (Duty, Cause) {
   var target = floor, set_by = Cause.floor
   for number, demand in demands {
     match demand {
-      :blind(file) => return (full_speed, :bad_sensor(file))
+      :bad_sensor(file) => return (full_speed, :bad_sensor(file))
       :asks(request) => if request.duty > target or (request.duty == target and set_by is :floor) {
         target = request.duty
         set_by = :zone(number, request.hottest_sensor, request.held)

@@ -4,7 +4,7 @@ import tasks
 import ./duties { Duties }
 import ./fan_states { FanState, is_jump_in_doubt, states_fit }
 import ./layouts { Layout, is_sensor }
-import ./plans { is_blind, plan }
+import ./plans { watches_bad_sensor, plan }
 import ./reports {
   FanReport, Report, agrees_with, is_true_of_readings, names_bad_sensors, sensor_problems,
 }
@@ -53,7 +53,7 @@ pub fn run_tick(
       previous = (old states)[at].level
       fan.file != file
         or duty <= previous.low() + fan.step
-        or (duty == 100 and is_blind(fan, readings))
+        or (duty == 100 and watches_bad_sensor(fan, readings))
         or (is_jump_in_doubt(fan, previous) and (duty == 100 or duty == 100 - fan.step))
     }
   }
@@ -62,7 +62,7 @@ pub fn run_tick(
   claim every at, fan in layout.fans {
     if is_jump_in_doubt(fan, states[at].level)
         and not is_jump_in_doubt(fan, (old states)[at].level) {
-      result.outcome is :partly_applied and is_blind(fan, result.readings)
+      result.outcome is :partly_applied and watches_bad_sensor(fan, result.readings)
     }
   }
 
@@ -89,10 +89,10 @@ pub fn run_tick(
       and (result.outcome is :applied or state.history == (old states)[at].history)
   }
 
-  // A fan with a stale or unreadable sensor is left at full speed, even if it's pinned.
+  // A fan with a bad sensor is left at full speed, even if it's pinned.
   claim if result.outcome is :applied {
     every fan in layout.fans {
-      if is_blind(fan, result.readings) { was_left_at(fan.file, 100) }
+      if watches_bad_sensor(fan, result.readings) { was_left_at(fan.file, 100) }
     }
   }
 

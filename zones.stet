@@ -4,12 +4,12 @@ import ./layouts { Margin, Zone }
 import ./readings { Reading }
 
 pub type Demand =
-  | blind(Text)  // the first of its sensors that's stale or unreadable
+  | bad_sensor(Text)  // the first of its sensors that's stale, garbled or unreadable
   | asks(Request)
 
 pub data Request { duty: Duty, hottest_sensor: Text, held: Celsius }
 
-// Returns the temperature to hold until the next tick. A blind zone forgets it.
+// Returns the temperature to hold until the next tick. A zone with a bad sensor forgets it.
 pub fn Demand.held(self) -> Celsius? {
   if self is :asks(request) { request.held } else { none }
 }
@@ -45,13 +45,14 @@ spec fn is_first_with_its_reading(sensor: Str, zone: Zone, readings: Map<Text, R
   }
 }
 
-// A zone is blind unless all of its sensors are fresh, since any other could be the hottest.
+// A zone only asks for a duty if all of its sensors are fresh, since a bad one could be the
+// hottest.
 pub fn demand_of(zone: Zone, was_held: Celsius?, readings: Map<Text, Reading>) -> Demand {
   proved require zone.watches.size > 0
 
-  claim (result is :blind(_)) == has_bad_sensor(zone, readings)
+  claim (result is :bad_sensor(_)) == has_bad_sensor(zone, readings)
   claim match result {
-    :blind(sensor) => is_first_bad(sensor, zone, readings)
+    :bad_sensor(sensor) => is_first_bad(sensor, zone, readings)
     :asks(request) => is_first_hottest(request.hottest_sensor, zone, readings)
   }
 
@@ -64,7 +65,7 @@ pub fn demand_of(zone: Zone, was_held: Celsius?, readings: Map<Text, Reading>) -
   }
 
   var hottest_sensor = zone.watches[0]
-  var hottest = fresh_temperature(readings, hottest_sensor) else return :blind(hottest_sensor)
+  var hottest = fresh_temperature(readings, hottest_sensor) else return :bad_sensor(hottest_sensor)
   for at, file in zone.watches {
     invariant readings.get(hottest_sensor) == :fresh(hottest)
     invariant is_first_with_its_reading(hottest_sensor, zone, readings)
@@ -72,7 +73,7 @@ pub fn demand_of(zone: Zone, was_held: Celsius?, readings: Map<Text, Reading>) -
       readings.get(zone.watches[i]) is some(:fresh(other)) and other <= hottest
     }
 
-    temperature = fresh_temperature(readings, file) else return :blind(file)
+    temperature = fresh_temperature(readings, file) else return :bad_sensor(file)
     if temperature > hottest {
       hottest_sensor = file
       hottest = temperature

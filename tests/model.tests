@@ -211,10 +211,10 @@ test "whatever the disk does, no fan is harmed and the report is true" {
       after = duties()
       for at, each in fans {
         change = after[at] - before[at]
-        is_blind = watched_by(each).any(sensor => report.readings[sensor] is not :fresh(_))
+        has_bad_sensor = watched_by(each).any(sensor => report.readings[sensor] is not :fresh(_))
         expect after[at] >= each.floor and change >= -each.step
-        expect change <= each.step or is_blind or may_owe_a_jump[at]
-        if is_blind and report.outcome is :applied { expect after[at] == 100 }
+        expect change <= each.step or has_bad_sensor or may_owe_a_jump[at]
+        if has_bad_sensor and report.outcome is :applied { expect after[at] == 100 }
         if report.fans[at].written is some(duty) { expect duty == after[at] }
 
         // Once a write and its restore have both gone unanswered, nothing says which duty the file
@@ -222,7 +222,7 @@ test "whatever the disk does, no fan is harmed and the report is true" {
         if report.outcome is :rolled_back { expect change == 0 or (in_doubt[at] and change > 0) }
         is_named = report.problems.any(one => one is :not_restored(file, _) and file == each.file)
         in_doubt[at] = report.fans[at].written is none and (in_doubt[at] or is_named)
-        may_owe_a_jump[at] = in_doubt[at] and is_blind
+        may_owe_a_jump[at] = in_doubt[at] and has_bad_sensor
       }
     }
   })
