@@ -89,7 +89,7 @@ pub spec fn agrees_with(outcome: Outcome, problems: [Problem]) -> Bool {
 }
 
 // The problem is about a sensor, and agrees with its reading.
-pub spec fn is_true_of_readings(problem: Problem, readings: Map<Text, Reading>) -> Bool {
+pub spec fn is_true_sensor_problem(problem: Problem, readings: Map<Text, Reading>) -> Bool {
   match problem {
     :stale(file, age) => readings.get(file) is some(:stale(_, found)) and found == age
     :garbled(file) => readings.get(file) == :garbled
@@ -112,7 +112,7 @@ pub spec fn names_bad_sensors(problems: [Problem], readings: Map<Text, Reading>)
 // Returns a problem for each reading that isn't fresh.
 pub fn sensor_problems(readings: Map<Text, Reading>) -> List<Problem> {
   claim names_bad_sensors(result, readings)
-  claim every problem in result { is_true_of_readings(problem, readings) }
+  claim every problem in result { is_true_sensor_problem(problem, readings) }
 
   readings.filter_map((file, reading) => match reading {
     :fresh(_) => none

@@ -4,16 +4,15 @@ import tasks
 import ./duties { Duties }
 import ./fan_states { FanState, is_jump_in_doubt, states_fit }
 import ./layouts { Layout, is_sensor }
-import ./plans { watches_bad_sensor, plan }
+import ./plans { plan, watches_bad_sensor }
 import ./reports {
-  FanReport, Report, agrees_with, is_true_of_readings, names_bad_sensors, sensor_problems,
+  FanReport, Report, agrees_with, is_true_sensor_problem, names_bad_sensors, sensor_problems,
 }
 import ./sensor_files { Sensors }
 import ./sensors { read_sensors, was_read_as }
 import ./writes {
-  Change, all_writes_worked, apply, covers_file, has_previous_duty, has_unconfirmed_write,
-  is_named_not_restored, is_true_of_puts, is_true_of_writes, restore_failed, was_canceled,
-  was_left_at,
+  Change, all_writes_worked, apply, covers_file, has_grounds_for, has_previous_duty,
+  is_named_not_restored, is_true_write_problem, restore_failed, was_canceled, was_left_at,
 }
 
 // A sensor that hasn't been read within `time_to_read` counts as unreadable.
@@ -106,23 +105,17 @@ pub fn run_tick(
   }
 
   // Whatever fails, the levels stay true of the files, so the next tick steps from the right
-  // duties. Only a write that went unconfirmed adds a doubt.
+  // duties. They say no more than the writes showed.
   claim every at, fan in layout.fans {
     covers_file(states[at].level, fan.file, (old states)[at].level)
   }
 
   claim every at, fan in layout.fans {
-    states[at].level is not :in_doubt(_)
-      or states[at].level == (old states)[at].level
-      or has_unconfirmed_write(fan.file)
+    has_grounds_for(states[at].level, fan.file, (old states)[at].level)
   }
 
   // The report gives each duty that the controller wrote and that isn't in doubt, and no other. It
   // names each fan that wasn't restored.
-  claim every at, fan in layout.fans {
-    is_true_of_puts(states[at].level, fan.file, (old states)[at].level)
-  }
-
   claim every at, _ in layout.fans {
     match result.fans[at].written {
       some(duty) => states[at].level == :written(duty)
@@ -140,7 +133,7 @@ pub fn run_tick(
   // The problems name each bad sensor, and none is made up. A rollback works if its writes do.
   claim names_bad_sensors(result.problems, result.readings)
   claim every problem in result.problems {
-    is_true_of_readings(problem, result.readings) or is_true_of_writes(problem)
+    is_true_sensor_problem(problem, result.readings) or is_true_write_problem(problem)
   }
 
   claim agrees_with(result.outcome, result.problems)

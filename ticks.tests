@@ -84,19 +84,19 @@ test "over any run of failing ticks, no fan jumps and each report is true" (tick
   }
 }
 
-// The duty that the writes so far are known to have put in the file, and left there.
-fn last_put_in(file: Str) -> Duty? {
-  var put: Duty? = none
+// The duty that the writes so far are known to have left in the file.
+fn duty_left_in(file: Str) -> Duty? {
+  var left: Duty? = none
   for call in Duties.write.calls {
     if call.args.file != file or call.result is :refused(_) { continue }
     if call.result is :done | :unsynced(_) {
-      put = call.args.duty
-    } else if put != call.args.duty {
-      put = none
+      left = call.args.duty
+    } else if left != call.args.duty {
+      left = none
     }
   }
 
-  put
+  left
 }
 
 test "whatever the files began with, a written duty is just one that was put there" (
@@ -108,7 +108,7 @@ test "whatever the files began with, a written duty is just one that was put the
   for (weather, pins, fates) in ticks {
     for at, pin in pins { states[at].pin = pin }
     for reported in tick(edit states, weather, fates).fans {
-      expect reported.written == last_put_in(reported.file)
+      expect reported.written == duty_left_in(reported.file)
       if reported.written is some(duty) { expect duty == Duties.files[reported.file] }
     }
   }

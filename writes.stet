@@ -1,4 +1,6 @@
 // Makes a tick's writes take effect together, or not at all.
+part write_specs
+
 import grants
 import system { FsError }
 import tasks
@@ -54,16 +56,10 @@ pub fn apply(root: grants.Writable, changes: [Change]) -> Settled {
       and if level is :in_doubt(_) { level.high() >= change.before.high() }
   }
 
-  // Whatever fails, the levels are true of the files, and only an unconfirmed write adds a doubt.
+  // Whatever fails, the levels are true of the files, and say no more than the writes showed.
   claim every at, change in changes { covers_file(result.levels[at], change.file, change.before) }
   claim every at, change in changes {
-    level = result.levels[at]
-    level is not :in_doubt(_) or level == change.before or has_unconfirmed_write(change.file)
-  }
-
-  // A level only stops being assumed once a write has replaced its file, and then it's that duty.
-  claim every at, change in changes {
-    is_true_of_puts(result.levels[at], change.file, change.before)
+    has_grounds_for(result.levels[at], change.file, change.before)
   }
 
   // A tick that fails names each fan that it may have left at another duty.
@@ -75,7 +71,7 @@ pub fn apply(root: grants.Writable, changes: [Change]) -> Settled {
   }
 
   // The problems are true, and the outcome agrees with them.
-  claim every problem in result.problems { is_true_of_writes(problem) }
+  claim every problem in result.problems { is_true_write_problem(problem) }
   claim agrees_with(result.outcome, result.problems)
   claim every change in changes {
     if is_named_not_restored(result.problems, change.file) {
@@ -186,7 +182,7 @@ fn roll_back(
   }
 
   claim agrees_with(result.outcome, result.problems)
-  claim every problem in result.problems { problem == cause or is_true_of_writes(problem) }
+  claim every problem in result.problems { problem == cause or is_true_write_problem(problem) }
   claim every change in changes {
     if is_named_not_restored(result.problems, change.file) {
       restore_failed(change.file, change.before.high())
@@ -233,94 +229,4 @@ fn failure_of(answer: Duties.write) -> FsError? {
     :canceled => :canceled
     :malformed => :other
   }
-}
-
-spec fn has_distinct_files(changes: [Change]) -> Bool {
-  every i, change in changes {
-    every j in 0..i { changes[j].file != change.file }
-  }
-}
-
-pub spec fn all_writes_worked() -> Bool {
-  every Duties.write(_, _, _) returned answer { answer is :done }
-}
-
-// The tick was found to be canceled, or past its deadline.
-pub spec fn was_canceled() -> Bool { is_canceled() returned true }
-
-// The latest write to the file was of this duty, and it worked.
-pub spec fn was_left_at(file: Str, duty: Duty) -> Bool {
-  last Duties.write(file: file, duty: written) returned :done and written == duty
-}
-
-// Either no write can have given the file another duty, or it was put back afterward.
-pub spec fn has_previous_duty(file: Str, previous: Duty) -> Bool {
-  was_left_at(file, previous)
-    or every Duties.write(_, written_file, duty) returned answer {
-      written_file != file or duty == previous or answer is :refused(_)
-    }
-}
-
-// The level covers every duty that the writes so far may have left in the file, given that `before`
-// covered what it held at first. A write that's refused changes nothing, one that's done or
-// unsynced replaces the duty, and any other may or may not have.
-pub spec fn covers_file(level: Level, file: Str, before: Level) -> Bool {
-  covers_writes = every Duties.write(_, written_file, duty) returned answer {
-    written_file != file or answer is :refused(_) or level.low() <= duty <= level.high()
-  }
-
-  covers_before = level.low() <= before.low() and before.high() <= level.high()
-  is_last_written = last Duties.write(file: file, duty: written) returned answer
-    and answer is :done | :unsynced(_)
-    and level.is_only(written)
-
-  is_last_written or (covers_writes and (covers_before or was_replaced(file)))
-}
-
-spec fn was_replaced(file: Str) -> Bool {
-  any Duties.write(_, written_file, _) returned answer {
-    written_file == file and answer is :done | :unsynced(_)
-  }
-}
-
-// The level is assumed only until a write replaces the file. A written duty was put there by one of
-// these writes, or `before` gave it too.
-pub spec fn is_true_of_puts(level: Level, file: Str, before: Level) -> Bool {
-  match level {
-    :assumed(_) => level == before and not was_replaced(file)
-    :written(duty) => level == before
-      or any Duties.write(_, written_file, put) returned answer {
-        written_file == file and put == duty and answer is :done | :unsynced(_)
-      }
-    :in_doubt(_) => true
-  }
-}
-
-// A write to the file failed without saying whether it took effect.
-pub spec fn has_unconfirmed_write(file: Str) -> Bool {
-  any Duties.write(_, written_file, _) returned answer {
-    written_file == file and answer is not :done | :refused(_) | :unsynced(_)
-  }
-}
-
-pub spec fn is_named_not_restored(problems: [Problem], file: Str) -> Bool {
-  any problem in problems { problem is :not_restored(named, _) and named == file }
-}
-
-// The problem is about a fan, and a write to its file did fail for that reason, or wasn't begun
-// because of a cancel.
-pub spec fn is_true_of_writes(problem: Problem) -> Bool {
-  did_fail = (problem is :write_failed(file, reason) | :not_restored(file, reason))
-    and any Duties.write(_, written_file, _) returned answer {
-      written_file == file and failure_of(answer) == reason
-    }
-
-  did_fail or (problem is :write_failed(_, :canceled) and was_canceled())
-}
-
-// The latest write to the file was of its previous duty, and it failed.
-pub spec fn restore_failed(file: Str, previous: Duty) -> Bool {
-  last Duties.write(file: file, duty: written) returned answer
-    and written == previous
-    and answer is not :done
 }
