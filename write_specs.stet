@@ -95,3 +95,23 @@ pub spec fn restore_failed(file: Str, previous: Duty) -> Bool {
     and written == previous
     and answer is not :done
 }
+
+spec fn names_only_failed_restores(problems: [Problem], changes: [Change]) -> Bool {
+  every change in changes {
+    if is_named_not_restored(problems, change.file) {
+      restore_failed(change.file, change.before.high())
+    }
+  }
+}
+
+// The file was written with its previous duty, which took its level from `had` to `level`. If that
+// failed, the problems say so.
+spec fn was_restore_tried(change: Change, had: Level, level: Level, problems: [Problem]) -> Bool {
+  last Duties.write(file: change.file, duty: duty) returned answer
+    and duty == change.before.high()
+    and level == level_after(had, duty, answer)
+    and (answer is :done or is_named_not_restored(problems, change.file))
+    and every Duties.write(_, file, written) returned other {
+      file != change.file or (written == duty and other == answer)
+    }
+}

@@ -17,22 +17,23 @@ pub data Settled { outcome: Outcome, levels: List<Level>, problems: List<Problem
 // Writes that are under way. Only the files of the first `touched` changes may have been altered.
 unique type Pending { levels: List<Level>, touched: Size } must finish
 
+// Writes each change in turn. If one fails, those before it are rolled back.
 pub fn apply(root: grants.Writable, changes: [Change]) -> Settled {
   proved require has_distinct_files(changes)
 
+  // A file is only given its new duty or its previous one.
   claim before Duties.write(_, file, duty) {
     any change in changes {
       change.file == file and (duty == change.duty or duty == change.before.high())
     }
   }
 
+  // All or nothing.
   claim (result.outcome is :applied) == (all_writes_worked() and not was_canceled())
   claim result.levels.size == changes.size
-
-  // All or nothing.
   claim if result.outcome is :applied {
     every at, change in changes {
-      was_left_at(change.file, change.duty) and result.levels[at] == Level.written(change.duty)
+      was_left_at(change.file, change.duty) and result.levels[at] == :written(change.duty)
     }
   }
 
@@ -40,20 +41,8 @@ pub fn apply(root: grants.Writable, changes: [Change]) -> Settled {
     every at, change in changes {
       has_previous_duty(change.file, change.before.high())
         and (result.levels[at] == change.before
-          or result.levels[at] == Level.written(change.before.high()))
+          or result.levels[at] == :written(change.before.high()))
     }
-  }
-
-  // No file is left lower than both the duty that it had and the one that it was given.
-  claim every at, change in changes {
-    result.levels[at].low() >= min(change.before.low(), change.duty)
-  }
-
-  // The most that it may hold is one of those two, and a doubt never leaves out the one it had.
-  claim every at, change in changes {
-    level = result.levels[at]
-    (level.high() == change.before.high() or level.high() == change.duty)
-      and if level is :in_doubt(_) { level.high() >= change.before.high() }
   }
 
   // Whatever fails, the levels are true of the files, and say no more than the writes showed.
@@ -73,10 +62,19 @@ pub fn apply(root: grants.Writable, changes: [Change]) -> Settled {
   // The problems are true, and the outcome agrees with them.
   claim every problem in result.problems { is_true_write_problem(problem) }
   claim agrees_with(result.outcome, result.problems)
-  claim every change in changes {
-    if is_named_not_restored(result.problems, change.file) {
-      restore_failed(change.file, change.before.high())
-    }
+  claim names_only_failed_restores(result.problems, changes)
+
+  // The last two aren't rules, but steps that `run_tick` needs to prove the floor and the step. No
+  // file is left lower than both the duty that it had and the one that it was given.
+  claim every at, change in changes {
+    result.levels[at].low() >= min(change.before.low(), change.duty)
+  }
+
+  // The most that it may hold is one of those two, and a doubt never leaves out the one it had.
+  claim every at, change in changes {
+    level = result.levels[at]
+    (level.high() == change.before.high() or level.high() == change.duty)
+      and if level is :in_doubt(_) { level.high() >= change.before.high() }
   }
 
   var pending = Pending { levels: changes.map(change => change.before), touched: 0 }
@@ -85,7 +83,7 @@ pub fn apply(root: grants.Writable, changes: [Change]) -> Settled {
     invariant not was_canceled()
     invariant every i in 0..at {
       was_left_at(changes[i].file, changes[i].duty)
-        and pending.levels[i] == Level.written(changes[i].duty)
+        and pending.levels[i] == :written(changes[i].duty)
     }
 
     invariant every Duties.write(_, file, duty) returned _ {
@@ -116,7 +114,8 @@ fn commit(take pending: Pending) -> Settled {
   Settled { outcome: :applied, levels, problems: [] }
 }
 
-// The file whose write failed comes last, so that it can't hold up the others if it hangs.
+// The file whose write failed comes last, so that it can't hold up the others if it hangs. The
+// rules are `apply`'s claims, and the ones here are just the steps that their proof needs.
 fn roll_back(
   take pending: Pending,
   root: grants.Writable,
@@ -130,64 +129,22 @@ fn roll_back(
     any change in changes { change.file == file and duty == change.before.high() }
   }
 
-  claim every Duties.write(_, file, duty) returned _ {
-    any change in changes { change.file == file and duty == change.before.high() }
-  }
-
   claim result.outcome is not :applied and result.levels.size == changes.size
   claim (result.outcome is :rolled_back) == all_writes_worked()
-  claim if result.outcome is :rolled_back {
-    every at in 0..(old pending).touched {
-      (old pending).levels[at].is_only(changes[at].before.high())
-        or Duties.write(file: changes[at].file) called
-    }
-  }
 
-  claim if result.outcome is :rolled_back {
-    every at, change in changes {
-      result.levels[at]
-        == if at < (old pending).touched
-            and not (old pending).levels[at].is_only(change.before.high()) {
-              Level.written(change.before.high())
-            } else {
-              (old pending).levels[at]
-            }
-    }
-  }
-
-  claim every at, change in changes {
-    result.levels[at].low() >= min((old pending).levels[at].low(), change.before.high())
-  }
-
+  // Each file that may have been altered gets one try at a restore, and the others get none.
   claim every at, change in changes {
     had = (old pending).levels[at]
-    previous = change.before.high()
-    result.levels[at] == had
-      or result.levels[at] == Level.written(previous)
-      or result.levels[at] == had.widened_to(previous)
-  }
-
-  claim every at, change in changes {
-    had = (old pending).levels[at]
-    previous = change.before.high()
-    if at >= (old pending).touched or had.is_only(previous) {
-      Duties.write(file: change.file) never called and result.levels[at] == had
+    if at < (old pending).touched and not had.is_only(change.before.high()) {
+      was_restore_tried(change, had, result.levels[at], result.problems)
     } else {
-      last Duties.write(file: change.file, duty: duty) returned answer
-        and duty == previous
-        and result.levels[at] == level_after(had, previous, answer)
-        and (answer is :done or is_named_not_restored(result.problems, change.file))
-        and every Duties.write(_, file, _) returned other { file != change.file or other == answer }
+      Duties.write(file: change.file) never called and result.levels[at] == had
     }
   }
 
   claim agrees_with(result.outcome, result.problems)
   claim every problem in result.problems { problem == cause or is_true_write_problem(problem) }
-  claim every change in changes {
-    if is_named_not_restored(result.problems, change.file) {
-      restore_failed(change.file, change.before.high())
-    }
-  }
+  claim names_only_failed_restores(result.problems, changes)
 
   Pending { levels, touched } = take pending
   var settled = Settled { outcome: :rolled_back, levels, problems: [cause] }
