@@ -1,13 +1,31 @@
 # fancurve
-A Stet package for fan controllers whose sensors and fans are files in a folder. Each tick reads the
-sensor files, works out each fan's target from the hottest sensor in each of its zones, steps toward
-that target, and writes the duty files. A fan with a stale or unreadable sensor goes to full speed at
-once. If a write fails, the fans already written are restored.
+fancurve is a Stet package for writing the fan controller of a small server room or a lab bench, where
+a tree of files holds each sensor's latest temperature and each fan's duty, which is a percentage of
+its full speed. You give it the tree's root, and a curve for each fan that maps temperature to duty.
 
-## Using it
-Add it with `stet add DIR lab/fancurve`, where DIR is this folder. In your package.stet, put
-`may use files, Clock, tasks` below its entry, and `may edit tree` among your program's limits. The
-package can only reach the folder that you hand it.
+Your program then calls `tick` every few seconds. A tick reads the sensors, works out each fan's target
+from the hottest sensor that it watches, and moves the fan's duty one step toward that target. A fan
+with a bad sensor, which is one that's stale, garbled or unreadable, goes to full speed at once. If a
+write fails, the fans that were already written get their previous duties back.
+
+## Running a controller
+Start in an empty folder, with `FANCURVE` set to the path of this package's folder. These commands make
+a package.stet that lets your program edit a folder named tree, add the package, and grant it what it
+needs. It can only reach the folder that your program hands it.
+
+```sh
+cat >package.stet <<'END'
+stet 55
+
+limits src/main.stet
+  may edit tree
+END
+stet add "$FANCURVE" lab/fancurve
+echo '  may use files, Clock, tasks' >>package.stet
+mkdir src
+```
+
+Save this program as src/main.stet. It stops after seven ticks, where a real one would keep going.
 
 ```stet
 import grants
@@ -30,69 +48,116 @@ fn new_controller(take root: grants.Writable) -> Controller {
 
 fn main() {
   var controller = new_controller(grants.writable("./tree"))
-  while tasks.sleep(2s) is :woke {
+  for _ in 0..7 {
     // Without a deadline, a write that hangs would hold up every fan, and nothing would say so.
     report = tasks.limit_waits(2s, () => controller.tick())
     for problem in report.problems { Log.line("{problem}") }
+    for fan in report.fans {
+      if fan.written is some(duty) { Console.print("{fan.file} {duty} (target {fan.target})") }
+    }
+
+    if tasks.sleep(2s) is not :woke { break }
   }
 }
 ```
+
+Build it, make the tree, and run it. The loop in the background stands in for a sensor, which has to
+keep writing its file.
+
+```sh
+stet build -o controller
+mkdir -p tree/sensors tree/fans
+echo 100 >tree/fans/rear
+measure() { echo 45 >tree/sensors/new && mv tree/sensors/new tree/sensors/cpu; }
+measure
+for second in $(seq 12); do sleep 1; measure; done &
+./controller
+```
+
+At 45 degrees the curve asks for 35, so the fan steps down to that, and tree/fans/rear ends up at 35.
+
+```text
+fans/rear 90 (target 35)
+fans/rear 80 (target 35)
+fans/rear 70 (target 35)
+fans/rear 60 (target 35)
+fans/rear 50 (target 35)
+fans/rear 40 (target 35)
+fans/rear 35 (target 35)
+```
+
+### The report
+`tick` never fails. It returns a report, and whatever went wrong is in that report's problems.
+
+| Field | What it has |
+|-|-|
+| `outcome` | This is `:applied`, `:rolled_back`, or `:partly_applied` if a restore failed too. |
+| `readings` | Each sensor's file has one of `:fresh(temperature)`, `:stale(temperature, age)`, `:garbled` and `:unreadable(reason)`. |
+| `fans` | Each fan has its `file`, its `target`, the `reason` for that, and the duty that's `written` there now. That's none until this controller has put a duty in the file, which a restore does too, and while a failed write leaves it in doubt. |
+| `problems` | There's one for each bad sensor, failed write and failed restore. They print as sentences. |
+
+### Sensors and fans
+`Curve` and `Controller` fail if what they're given doesn't fit together, as NOTES.md sets out.
 
 - **A sensor file** holds degrees Celsius, such as `41.5`. It's stale once it hasn't been written for
   `max_age`, so rewrite it even if the temperature is the same. Write it by a rename, so that a tick
   never sees half a number. Linux's hwmon files have other units and no useful dates, so don't point
   at them directly.
-- **A temperature is judged by its own date,** even if its file is replaced during the read, since
-  both come from one open file. A root that you've limited by `restrict_to` or `with_max_file_size`
-  can't open files, so there the sensor is read twice by its name. That can be fooled by a file
-  that's swapped out and back during both reads, and a file that's replaced faster than it can be
-  read twice counts as unreadable.
 - **A duty file** gets a whole percentage and a newline. It has to exist already. Each tick replaces
   it by a rename from a hidden file, so the controller needs to write in its folder too.
-- **Each fan needs a file of its own.** Two paths can lead to one file, through a linked folder or on
-  a disk that ignores case. So each tick begins by comparing the files, and if a duty file is also a
-  sensor's or another fan's, its write fails with `:link` and the tick rolls back. That misses a link
-  that's made during the tick, a sensor that can't be looked up at that moment, and a sensor that's
-  itself a symbolic link.
 - **A curve** is straight between its points and level beyond its ends, and rounds up.
+- **`floor`** is the lowest duty that the fan is given, and **`step`** is the most that its duty
+  changes in one tick, unless a sensor is bad.
 - **`initial_duty`** is what the fan runs at before the first tick, and is 100 if you leave it out.
-  Duty files are never read, so the step limit holds only if this is right, even after a restart,
-  and nothing else writes them.
 
-`Curve` and `Controller` fail if what they're given doesn't fit together. `tick` never fails, and
-returns a report:
+## Limits
+### Writing duties
+- **One broken duty file holds back every fan.** A tick is all or nothing, so while one file can't be
+  written, no fan changes, not even to full speed. Watch the report's problems.
+- **Ctrl-C and SIGTERM don't cancel a tick,** so like a kill they can leave only some fans changed.
+  Each duty file then has its old duty or its new one, and nothing restores them.
+- **A fan driver has to open its duty file afresh,** since each tick replaces it. One that keeps the
+  file open goes on reading the old duty.
+- **Duty files are never read.** So the step limit holds only if `initial_duty` is right, even after a
+  restart, and nothing else writes them.
 
-| Field | What it has |
-|-|-|
-| `outcome` | `:applied`, `:rolled_back`, or `:partly_applied` if a restore failed too |
-| `readings` | For each sensor's file, `:fresh(temperature)`, `:stale(temperature, age)`, `:garbled` or `:unreadable(reason)` |
-| `fans` | Each fan's `file`, its `target`, the `reason` for that, and the duty that's `written` there now. That's none until this controller has put a duty in the file, which a restore does too, and while a failed write leaves it in doubt |
-| `problems` | Each bad sensor, failed write and failed restore. They print as sentences |
+### Slow disks
+- **A tick's deadline is the only limit on a write,** so give each tick one. Without it, a write that
+  hangs holds up every fan, even from full speed, and nothing reports the wait. With it, the tick rolls
+  back at the deadline and names the fan. Allow at least twice what your disk needs to write every
+  fan, or a hung read can leave too little time for that.
+- **A tick with a deadline reads for at most half of the time that it began with.** A sensor that
+  hasn't been read by then counts as unreadable, and the tick goes on to write. Sensors are read in
+  turn, so a hung one can use up the time of those after it, whose fans then go to full speed too. A
+  read is given up sooner if it takes its sensor's `max_age`.
+- **With no deadline, the waits for hung reads add up,** and no fan is written until all of them have
+  ended. So three hung sensors with a `max_age` of a minute keep every fan waiting for three minutes,
+  even one that should go to full speed. A reading that went stale meanwhile is read again, and that
+  read can hang too.
+- **A tick that's canceled, or misses a deadline, has 5 s to roll back,** so on a slow disk some fans
+  can be left `:not_restored`. If your disk may need longer to write every fan, keep the tick from
+  being cut short, with `tasks.uncanceled(10m, () => controller.tick())`.
+- **A file system that blocks the whole thread,** as a dead network mount can, holds up the tick
+  whatever its deadline.
 
-**Watch the problems.** A tick is all or nothing, so while one duty file can't be written, no fan
-changes, not even to full speed.
+### Dates
+- **A dead sensor that's dated in the future is fresh for twice its `max_age`,** as the clock passes
+  its date. It's stale while its date is more than `max_age` ahead, and again once it's that old.
+- **Under a limited root, a temperature can be judged by another file's date.** Normally both come
+  from one open file, even if the sensor is replaced during the read. A root that you've limited by
+  `restrict_to` or `with_max_file_size` is accepted, but can't open files, so there the sensor is read
+  twice by its name. That can be fooled by a file that's swapped out and back during both reads, and a
+  file that's replaced faster than it can be read twice counts as unreadable.
 
-**Give each tick a deadline, since that's the only limit on a write.** Only you know how long is too
-long. Without one, a write that hangs holds up every fan, even from full speed, and nothing reports
-the wait. With one, the tick rolls back at the deadline and names the fan. Allow at least twice what
-your disk needs to write every fan, or a hung read can leave too little time for that.
-
-**A tick with a deadline reads for at most half of the time that it began with.** A sensor that
-hasn't been read by then counts as unreadable, and the tick goes on to write. Sensors are read in
-turn, so a hung one can use up the time of those after it, whose fans then go to full speed too. A
-read is given up sooner if it takes its sensor's `max_age`.
-
-**With no deadline, the waits for hung reads add up,** and no fan is written until all of them have
-ended. So three hung sensors with a `max_age` of a minute keep every fan waiting for three minutes,
-even one that should go to full speed. A reading that went stale meanwhile is read again, and that
-read can hang too.
-
-**A tick that's canceled, or misses a deadline, has 5 s to roll back.** If your disk may need longer
-to write every fan, keep the tick from being cut short, with
-`tasks.uncanceled(10m, () => controller.tick())`.
-
-**A program that's stopped in a tick doesn't roll back.** Ctrl-C and SIGTERM don't cancel a tick, so
-like a kill they can leave only some fans changed. Each duty file has its old duty or its new one.
+### Links
+- **Each fan needs a file of its own.** Two paths can lead to one file, through a link or on a disk
+  that ignores case. So each tick begins by comparing the files, and if a duty file is also a sensor's
+  or another fan's, its write fails with `:link` and the tick rolls back. That misses a link that's
+  made during the tick, and a sensor that can't be looked up at that moment, so a sensor can be
+  overwritten with no problem reported. It also misses a sensor that's a symbolic link to a duty file.
+  That sensor is unreadable, but the file is written.
+- **A sensor that's swapped for a symbolic link during its read can be read through that link.** With
+  a swap every 2 ms, 47 of 18,606 ticks reported an unlisted file's temperature as fresh.
 
 ## Zones, margins and delays
 45 degrees is mild for a CPU and an emergency at an inlet, so a fan can have a zone for each. Its own
@@ -195,8 +260,9 @@ tmp/demo tmp/tree 3
 ```
 
 ## What's proved
-These hold for any sensors, fans, pins and readings, over any number of ticks, and whichever reads
-and writes fail. The rules on what a duty file holds rest on two things that aren't proved:
+The compiler proves these rules for any sensors, fans, pins and readings, over any number of ticks, and
+whichever reads and writes fail. The rules on what a duty file holds rest on two things that aren't
+proved:
 - **The file starts at `initial_duty`, and nothing else writes it.** Otherwise a fan can jump by more
   than its step, and a rollback can give it a duty that it never had. `written` doesn't depend on how
   the file started, but is wrong once something else writes it.
@@ -258,33 +324,34 @@ and writes fail. The rules on what a duty file holds rest on two things that are
 
 **Files**
 - A tick reads only the listed sensor paths, and opens them only to read. It saves only to the listed
-  duty paths, and otherwise only looks files up. No path is listed as both.
+  duty paths, and otherwise only looks files up. No path is listed as both. Where a path leads isn't
+  proved, and the limits on links say how that can go wrong.
 - It doesn't save to a duty file that it couldn't look up as it began, or found to be the same file
-  as a sensor or another fan. That check can miss a link, as "Each fan needs a file of its own" says
-  above, and then a sensor can be overwritten.
+  as a sensor or another fan. That check can miss a link, and then a sensor can be overwritten.
 - What it saves is the duty as a whole number, and a newline.
 - `Controller` accepts exactly the sensors and fans that NOTES.md says fit together.
 - The package's own code never panics.
 
-### Where the proofs stop
-They stop at the standard library's calls to look up, read and save a file, and at the clock. They
-assume that a save which has failed doesn't replace the file afterward, and they say nothing of how
-long a tick takes.
+## What's only tested
+The proofs stop at the standard library's calls to look up, read and save a file, and at the clock.
+They assume that a save which has failed doesn't replace the file afterward, and they say nothing of
+how long a tick takes.
 
-These too are only tested, against a plain model, on a simulated disk that fails, and on real files:
-- parsing a temperature, and telling whether a path is plain
-- that a good sensor file does get read, and a good duty file does get written
-- that one slow sensor doesn't make a good one look stale
-- that a sensor which is being replaced gets its own date, and that under a root that isn't limited,
-  renaming fresh readings into place never makes it count as bad
-- refusing a link, a pipe or an oversized file, and giving up on a read that hangs
-- that a duty isn't left in doubt as long as its file can be looked up
-- noticing a cancel or a deadline, and ending the reads when half of a tick's time has gone
-- that looking files up shows which are the same, even while a sensor is being replaced
-- that a rollback's writes get through for 5 s after a cancel or a deadline
-- that a power cut leaves each duty file with its old duty or its new one
-- the order of the problems, the wording of problems, reasons and errors, which error `Curve` or
-  `Controller` fails with, and that `UnknownFan` has the name that was given
+Tests run against a plain model, on a simulated disk that fails, and on real files. They alone check
+these things:
+- A temperature is parsed correctly, and a path that isn't plain is recognized.
+- A good sensor file does get read, and a good duty file does get written.
+- One slow sensor doesn't make a good one look stale.
+- A sensor that's being replaced gets its own date. Under a root that isn't limited, renaming fresh
+  readings into place never makes it count as bad.
+- A link, a pipe or an oversized file is refused, and a read that hangs is given up.
+- A duty isn't left in doubt as long as its file can be looked up.
+- A cancel or a deadline is noticed, and the reads end when half of a tick's time has gone.
+- Looking files up shows which are the same, even while a sensor is being replaced.
+- A rollback's writes get through for 5 s after a cancel or a deadline.
+- A power cut leaves each duty file with its old duty or its new one.
+- The problems come in order, and problems, reasons and errors are worded as they should be. `Curve`
+  and `Controller` fail with the right error, and `UnknownFan` has the name that was given.
 
 The ranges of a duty, a step, a temperature, a margin and a delay are checked at run time, where your
 code makes one from a number that the compiler can't bound.

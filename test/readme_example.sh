@@ -1,5 +1,5 @@
 #!/bin/sh
-# Copies README.md's first example into a program of its own, and runs it on a disk that hangs.
+# Runs the program of README.md's first example on a simulated disk that hangs.
 set -e
 
 work=$(mktemp -d)
@@ -8,18 +8,18 @@ trap 'rm -rf "$work"' EXIT
 cp ./*.stet fancurve.fakes "$work"
 mkdir "$work/example"
 cp tests/helpers/slow_disks.tests "$work/example"
-awk '/^```/ { fences += 1; next } fences == 1' README.md |
+awk '/^```/ { fences += 1; next } fences == 3' README.md |
   sed 's|^import lab/fancurve|import fancurve|' >"$work/example/main.stet"
 cd "$work"
 
 cat >example/main.tests <<'END'
-import system { FakeLog }
+import system { FakeLog, FakeStdout }
 import ./slow_disks { SlowSyncs }
 
 test "someone who copies the example hears of a hung write while it still hangs" with fancurve {
   fancurve.set_temperature("./tree/sensors/cpu", 50)
   fancurve.set_duty("./tree/fans/rear", 100)
-  with Log = FakeLog.new(), Disk = (SlowSyncs { delay: 1h }) {
+  with Console = FakeStdout.new(), Log = FakeLog.new(), Disk = (SlowSyncs { delay: 1h }) {
     (_, heard) = tasks.race(
       () => { expect main() succeeds },
       () => {
