@@ -37,7 +37,8 @@ pub spec fn covers_file(level: Level, file: Str, before: Level) -> Bool {
   covers_before = level.low() <= before.low() and before.high() <= level.high()
   is_last_written = last Duties.write(file: file, duty: written) returned answer
     and did_replace(answer)
-    and level.is_only(written)
+    and level.low() == written
+    and level.high() == written
 
   is_last_written or (covers_writes and (covers_before or was_replaced(file)))
 }
